@@ -1,0 +1,71 @@
+const square = Panel { width: 1.0, length: 1.0 }
+const hour = 3600 * second
+
+fn with_panel(panel: Panel) -> Setup {
+  Setup { panels: [square, panel], rule: Rule { required: [0, 1], window: 0 }, duration: second }
+}
+
+fn requiring(required: List<Int>) -> Setup {
+  Setup { ..with_panel(square), rule: Rule { required, window: 0 } }
+}
+
+fn refusal(setup: Setup) -> Text {
+  setup.check() catch problem { return problem.message() }
+  "accepted"
+}
+
+fn is_refused_for(panel: Panel, setting: Setting) -> Bool {
+  with_panel(panel).check() catch problem {
+    return problem == :bad_panel(PanelSetting { panel: 1, setting })
+  }
+
+  false
+}
+
+test "a rule names some of the panels, once each" {
+  expect requiring([1]).check() succeeds
+  expect requiring([1, 0]).check() succeeds
+  expect refusal(requiring([])) == "the rule must require at least one panel"
+  expect refusal(requiring([0, 2])) == "the rule requires panel 2, which doesn't exist"
+  expect refusal(requiring([-1])) == "the rule requires panel -1, which doesn't exist"
+  expect refusal(requiring([1, 0, 1])) == "the rule requires panel 1 twice"
+}
+
+test "a panel's floats have to be in range" {
+  bad = each(F64.nan(), F64.infinity(), -1001.0, 2e9)
+  expect is_refused_for(Panel { ..square, x: bad }, :position)
+  expect is_refused_for(Panel { ..square, y: bad }, :position)
+  expect is_refused_for(Panel { ..square, z: bad }, :position)
+  expect is_refused_for(Panel { ..square, width: bad }, :size)
+  expect is_refused_for(Panel { ..square, length: bad }, :size)
+  expect is_refused_for(Panel { ..square, efficiency: bad }, :efficiency)
+  expect is_refused_for(Panel { ..square, noise_rate: bad }, :noise_rate)
+  expect is_refused_for(Panel { ..square, afterpulse_chance: bad }, :afterpulse_chance)
+  expect Setup { ..with_panel(square), flux: bad }.check() fails :bad_setting(:flux)
+}
+
+test "a delay is from 0 to an hour" {
+  bad = each(-1, hour + 1)
+  expect is_refused_for(Panel { ..square, cable_delay: bad }, :cable_delay)
+  expect is_refused_for(Panel { ..square, jitter: bad }, :jitter)
+  expect is_refused_for(Panel { ..square, pulse_width: bad }, :pulse_width)
+  expect is_refused_for(Panel { ..square, afterpulse_delay: bad }, :afterpulse_delay)
+
+  good = with_panel(Panel { ..square, cable_delay: hour })
+  expect good.check() succeeds
+  expect Setup { ..good, dead_time: bad }.check() fails :bad_setting(:dead_time)
+  expect Setup { ..good, rule: Rule { required: [0], window: bad } }.check() fails :bad_setting(
+    :window
+  )
+}
+
+test "a refusal says what's allowed" {
+  good = with_panel(square)
+  expect refusal(Setup { ..good, duration: 2400 * hour }) == "accepted"
+  expect refusal(Setup { ..good, duration: each(-1, 2400 * hour + 1) })
+    == "duration must be from 0 to 100 days"
+  expect refusal(with_panel(Panel { ..square, efficiency: 1.01 }))
+    == "panel 1: efficiency must be from 0 to 1"
+  expect refusal(with_panel(Panel { ..square, width: 0.0 }))
+    == "panel 1: size must be above 0 and at most 1000 meters"
+}
