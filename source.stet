@@ -1,0 +1,146 @@
+// Makes every pulse that reaches the electronics, in order of time.
+
+import random { Rng }
+import ./poisson { Process, draw_wait }
+import ./setup { Panel, Picoseconds, Setup }
+import ./sky { Track }
+
+// What made a pulse. A `crossing` is a particle that crossed all of the required panels, and holds
+// its index among those. A `stray` is any other particle.
+pub type Origin = crossing(Size) | stray | noise | afterpulse
+
+pub data Pulse {
+  // When it reaches the electronics.
+  time: Picoseconds,
+  panel: Size,
+  origin: Origin,
+}
+
+// A particle that crosses all of the required panels.
+pub data Particle {
+  track: Track,
+  // The time from the first of its pulses in those panels to the last, or none if one gave no
+  // pulse.
+  spread: Picoseconds?,
+}
+
+// A crossing comes before any of its pulses, and crossings are numbered from 0 as they come.
+pub type Arrival = crossing(Particle) | pulse(Pulse)
+
+// Jitter is cut off at this many standard deviations, so that a pulse can only be so early.
+const max_deviations = 6
+
+// It holds only the pulses that are on their way, so a long run takes no more memory.
+pub type Source {
+  panels: List<Panel>,
+  required: List<Int>,
+  particles: Process,
+  noise: Process,
+  track_rng: Rng,
+  response_rng: Rng,
+  afterpulse_rng: Rng,
+  // The most that jitter can put a pulse ahead of its particle.
+  max_lead: Picoseconds,
+  in_flight: Heap<Pulse> = Heap(),
+  crossing_count: Size = 0,
+}
+
+// The setup has to have passed its check.
+pub fn Source.new(setup: Setup) -> Source {
+  // Each job has its own generator, so a change to the noise, say, leaves the particles the same.
+  rates = sky.crossing_rates(setup.panels, setup.flux)
+  noise_rates = setup.panels.map(panel => panel.noise_rate)
+  max_jitter = setup.panels.map(panel => panel.jitter).max() else panic("a bench has a panel")
+  Source {
+    panels: setup.panels,
+    required: setup.rule.required,
+    particles: Process.new(rates, setup.duration, random.stream(setup.seed, 0)),
+    noise: Process.new(noise_rates, setup.duration, random.stream(setup.seed, 1)),
+    track_rng: random.stream(setup.seed, 2),
+    response_rng: random.stream(setup.seed, 3),
+    afterpulse_rng: random.stream(setup.seed, 4),
+    max_lead: max_deviations * max_jitter,
+  }
+}
+
+const end_of_time = Int.max_value()
+
+pub Source is Iterator {
+  fn next(edit self) -> Arrival? {
+    loop {
+      // The earliest that a pulse could arrive from each of the three places.
+      from_particle = @particles.next_time.map(time => time - @max_lead) else end_of_time
+      from_noise = @noise.next_time else end_of_time
+      from_cable = @in_flight.peek()?.time else end_of_time
+
+      earliest = min(from_particle, min(from_noise, from_cable))
+      if earliest == end_of_time { return none }
+      if earliest == from_cable { return :pulse(@deliver_pulse()) }
+
+      if earliest == from_noise {
+        @send_noise()
+      } else if @send_particle() is some(particle) {
+        return :crossing(particle)
+      }
+    }
+  }
+}
+
+fn is_earlier(a: Pulse, b: Pulse) -> Bool { a.time < b.time }
+
+fn Source.send_noise(edit self) {
+  (time, panel) = @noise.advance()
+  pulse = Pulse { time: time + @panels[panel].cable_delay, panel, origin: :noise }
+  @in_flight.push(pulse, is_earlier)
+}
+
+// Sends the next particle's pulses, and returns it if it crosses all of the required panels.
+fn Source.send_particle(edit self) -> Particle? {
+  (time, first_panel) = @particles.advance()
+  track = try sky.draw_track(@panels, first_panel, time, edit @track_rng)
+  is_crossing = @required.all(index => track.crosses(@panels[index]))
+  origin: Origin = if is_crossing { :crossing(@crossing_count) } else { :stray }
+
+  var required_times = List<Picoseconds>()
+  for index, panel in @panels {
+    arrival = draw_pulse_time(track, panel, edit @response_rng) else continue
+    @in_flight.push(Pulse { time: arrival, panel: index, origin }, is_earlier)
+    if is_crossing and @required.has(index) { required_times.push(arrival) }
+  }
+
+  if not is_crossing { return none }
+  @crossing_count += 1
+  has_every_pulse = required_times.size == @required.size
+  Particle { track, spread: if has_every_pulse { spread_of(required_times) } else { none } }
+}
+
+fn spread_of(times: [Picoseconds]) -> Picoseconds? { (try times.max()) - (try times.min()) }
+
+// Returns when a particle's pulse from this panel arrives, or none if it makes no pulse there.
+fn draw_pulse_time(track: Track, panel: Panel, edit rng: Rng) -> Picoseconds? {
+  if not (track.crosses(panel) and rng.chance(panel.efficiency)) { return none }
+  track.time_at(panel) + panel.cable_delay + draw_jitter(panel.jitter, edit rng)
+}
+
+fn draw_jitter(deviation: Picoseconds, edit rng: Rng) -> Picoseconds {
+  loop {
+    jitter = rounded(F64(deviation) * rng.normal())
+    if jitter.abs() <= max_deviations * deviation { return jitter }
+  }
+}
+
+// An afterpulse is only sent now, so that it can't come before its cause even with no delay.
+fn Source.deliver_pulse(edit self) -> Pulse {
+  pulse = @in_flight.pop(is_earlier) else panic("a pulse is on its way")
+  panel = @panels[pulse.panel]
+  if pulse.origin is not :afterpulse and @afterpulse_rng.chance(panel.afterpulse_chance) {
+    delay = rounded(draw_wait(F64(panel.afterpulse_delay), edit @afterpulse_rng))
+    @in_flight.push(Pulse { ..pulse, time: pulse.time + delay, origin: :afterpulse }, is_earlier)
+  }
+
+  pulse
+}
+
+fn rounded(delay: F64) -> Picoseconds {
+  delay.round().to_int() else panic("a checked setup's delays fit in an Int")
+}

@@ -1,0 +1,91 @@
+import ./setup { Rule, nanosecond, microsecond, millisecond, second }
+
+const square = Panel { width: 1.0, length: 1.0 }
+
+// At this flux, 10,000 particles cross each square.
+fn bench_of(panels: List<Panel>, required: List<Int>) -> Setup {
+  Setup { panels, rule: Rule { required, window: 0 }, flux: 10_000.0, duration: second }
+}
+
+fn arrivals_of(setup: Setup) -> (List<Particle>, List<Pulse>) {
+  var particles = List<Particle>(), pulses = List<Pulse>()
+  for arrival in Source.new(setup) {
+    match arrival {
+      :crossing(particle) => particles.push(particle)
+      :pulse(pulse) => {
+        if pulse.origin is :crossing(index) and index >= particles.size { panic("it came early") }
+        pulses.push(pulse)
+      }
+    }
+  }
+
+  (particles, pulses)
+}
+
+// Allows four standard deviations.
+fn is_about(count: Int, mean: F64) -> Bool { F64(count).is_near(mean, 4.0 * mean.sqrt()) }
+
+test "pulses come in order, however their delays overlap" {
+  slow = Panel { ..square, z: 0.1, cable_delay: 5 * millisecond, noise_rate: 3000.0 }
+  shaky = Panel { ..square, jitter: millisecond, noise_rate: 1000.0 }
+  echoing = Panel { ..square, afterpulse_chance: 0.5, afterpulse_delay: millisecond }
+  (_, pulses) = arrivals_of(bench_of([slow, shaky, echoing], [0, 1]))
+  expect pulses.map(pulse => pulse.time).is_sorted()
+  expect is_about(pulses.count(pulse => pulse.panel == 0 and pulse.origin is :noise), 3000.0)
+  expect is_about(pulses.count(pulse => pulse.panel == 1 and pulse.origin is not :noise), 10_000.0)
+  expect is_about(pulses.count(pulse => pulse.origin is :afterpulse), 5000.0)
+}
+
+test "a particle's pulse is delayed by its flight and its cable" {
+  panels = [Panel { ..square, z: 0.3, cable_delay: 7 * nanosecond }, square]
+  (particles, pulses) = arrivals_of(bench_of(panels, [0, 1]))
+  expect pulses.count(pulse => pulse.origin is :crossing(_)) == 2 * particles.size
+  expect pulses.any(pulse => pulse.origin is :stray)
+
+  for pulse in pulses {
+    :crossing(index) = pulse.origin else continue
+    Particle { track, spread } = particles[index]
+    flight = track.time_at(square) - track.time
+    expect pulse.time - track.time == if pulse.panel == 0 { 7000 } else { flight }
+    expect spread == (7000 - flight).abs()
+  }
+}
+
+test "jitter has the deviation that was asked for" {
+  (particles, _) = arrivals_of(bench_of([Panel { ..square, jitter: 2000 }, square], [0, 1]))
+  expect is_about(particles.count(each => each.spread is some(gap) and gap > 2000), 3173.0)
+  expect is_about(particles.count(each => each.spread is some(gap) and gap > 4000), 455.0)
+}
+
+test "a particle has no spread if a required panel gives no pulse" {
+  panels = [Panel { ..square, efficiency: 0.8 }, square, Panel { ..square, efficiency: 0.0 }]
+  (particles, pulses) = arrivals_of(bench_of(panels, [0, 1]))
+  expect is_about(particles.count(particle => particle.spread is none), 2000.0)
+  expect particles.count(particle => particle.spread == 0) == pulses.count(each => each.panel == 0)
+  expect not pulses.any(pulse => pulse.panel == 2)
+}
+
+test "a pulse has at most one afterpulse, which comes later by the mean delay" {
+  panel = Panel {
+    ..square,
+    noise_rate: 500.0,
+    afterpulse_chance: 1.0,
+    afterpulse_delay: microsecond,
+  }
+
+  (_, pulses) = arrivals_of(bench_of([panel], [0]))
+  afterpulses = pulses.count(pulse => pulse.origin is :afterpulse)
+  expect pulses.size == 2 * afterpulses
+
+  waits = pulses.sum(pulse => if pulse.origin is :afterpulse { pulse.time } else { -pulse.time })
+  expect is_about(waits / microsecond, F64(afterpulses))
+}
+
+test "a seed's particles don't depend on the noise or the afterpulses" {
+  quiet = Panel { ..square, jitter: 500, efficiency: 0.9 }
+  noisy = Panel { ..quiet, noise_rate: 1000.0, afterpulse_chance: 0.2 }
+  setup = bench_of([quiet, quiet], [0, 1])
+  (particles, _) = arrivals_of(setup)
+  expect arrivals_of(Setup { ..setup, panels: [noisy, quiet] }).0 == particles
+  expect arrivals_of(Setup { ..setup, seed: 1 }).0 != particles
+}
