@@ -1,0 +1,34 @@
+fn Recorder.trigger_at(edit self, time: Picoseconds) -> Size? {
+  @offer(Trigger { time, firings: [] }, :accident)
+}
+
+fn Recorder.fire_at(edit self, time: Picoseconds) {
+  @read_out(Pulse { time, panel: 1, origin: :noise })
+}
+
+test "a trigger is ignored during the dead time, and doesn't lengthen it" {
+  var recorder = Recorder.new(100, 0)
+  expect recorder.trigger_at(-20) == 0
+  expect recorder.trigger_at(79) is none
+  expect recorder.trigger_at(80) == 1
+  expect recorder.events.map(event => event.time) == [-20, 80]
+  expect recorder.ignored_triggers == 1
+}
+
+test "with no dead time, even triggers at the same time are recorded" {
+  var recorder = Recorder.new(0, 0)
+  expect recorder.trigger_at(5) == 0
+  expect recorder.trigger_at(5) == 1
+}
+
+test "other panels are read out for a window on each side of the trigger" {
+  var recorder = Recorder.new(0, 10)
+  for time in [89, 90] { recorder.fire_at(time) }
+  expect recorder.trigger_at(100) == 0
+  recorder.fire_at(103)
+  expect recorder.trigger_at(105) == 1
+  for time in [110, 111, 116] { recorder.fire_at(time) }
+
+  read_out = recorder.events.map(event => event.other_firings.map(firing => firing.time))
+  expect read_out == [[90, 103, 110], [103, 110, 111]]
+}
