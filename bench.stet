@@ -1,0 +1,80 @@
+// Wires the electronics together, and tells the ledger what they do with each particle's pulses.
+
+import ./coincidence { Coincidence, Trigger }
+import ./discriminator { Discriminator }
+import ./ledger { Crossing, Ledger, Outcome }
+import ./recorder { Event, Recorder, Truth }
+import ./setup { Setup }
+import ./source { Arrival, Pulse }
+
+// What a run recorded, beside the truth.
+pub data Report {
+  // What the recorder kept, in order of time.
+  events: List<Event>,
+  // Each particle that crossed all of the required panels, in order of time.
+  crossings: List<Crossing>,
+}
+
+pub type Bench {
+  discriminators: List<Discriminator>,
+  coincidence: Coincidence,
+  recorder: Recorder,
+  ledger: Ledger,
+}
+
+// The setup has to have passed its check.
+pub fn Bench.new(setup: Setup) -> Bench {
+  Bench {
+    discriminators: setup.panels.map(panel => Discriminator.new(panel.pulse_width)),
+    coincidence: Coincidence.new(setup.rule, setup.panels.size),
+    recorder: Recorder.new(setup.dead_time, setup.rule.window),
+    ledger: Ledger.new(),
+  }
+}
+
+pub fn Bench.receive(edit self, arrival: Arrival) {
+  match arrival {
+    :crossing(particle) => @ledger.open(particle, @coincidence.rule.window)
+    :pulse(pulse) => @receive_pulse(pulse)
+  }
+}
+
+fn Bench.receive_pulse(edit self, pulse: Pulse) {
+  fires = @discriminators[pulse.panel].fires_at(pulse.time)
+  if not @coincidence.rule.required.has(pulse.panel) {
+    if fires { @recorder.read_out(pulse) }
+  } else if not fires {
+    @ledger.lose_pulse(pulse.origin, :piled_up)
+  } else if @coincidence.add(pulse) is some(trigger) {
+    @receive_trigger(trigger, truth_of(trigger.firings, @coincidence.rule.required))
+  }
+}
+
+fn Bench.receive_trigger(edit self, trigger: Trigger, truth: Truth) {
+  event = @recorder.offer(trigger, truth)
+  if truth is :real(crossing) {
+    @ledger.settle(
+      crossing,
+      event.map(index => Outcome.recorded(index)) else :missed(:recorder_busy),
+    )
+  }
+
+  for firing in trigger.firings { @ledger.lose_pulse(firing.origin, :preempted) }
+}
+
+// Only the last firing's particle can have fired every panel, since any other would have made a
+// trigger already.
+fn truth_of(firings: [Pulse], required: [Int]) -> Truth {
+  last = firings.last() else panic("a trigger has a firing")
+  :crossing(index) = last.origin else return :accident
+  has_fired_all = required.all(panel => {
+    firings.any(firing => firing.panel == panel and firing.origin == last.origin)
+  })
+
+  if has_fired_all { :real(index) } else { :accident }
+}
+
+// Call this once every pulse has arrived.
+pub fn Bench.finish(take self) -> Report {
+  Report { crossings: @ledger.close(), events: @recorder.events }
+}
