@@ -1,0 +1,171 @@
+// Compares the bench with a slow model that sees all of the pulses at once. It shares only types
+// with the library.
+
+import ../bench { Bench }
+import ../ledger { Miss, Outcome }
+import ../recorder { Event, Truth }
+import ../setup { Panel, Rule, Setup }
+import ../sky { Track }
+import ../source { Arrival, Origin, Particle, Pulse, Source }
+
+// The model names each pulse by its position in the order of arrival, which settles ties.
+data Trigger { at: Int, used: List<Int> }
+
+// A panel fires unless one of its earlier pulses is still going.
+fn fires(setup: Setup, pulses: [Pulse], at: Int) -> Bool {
+  Pulse { time, panel, .. } = pulses[at]
+  width = setup.panels[panel].pulse_width
+  not pulses[..at].any(other => other.panel == panel and other.time + width > time)
+}
+
+fn find_triggers(setup: Setup, pulses: [Pulse], firings: [Int]) -> List<Trigger> {
+  Rule { required, window } = setup.rule
+  candidates = firings.filter(at => required.has(pulses[at].panel))
+  var triggers = List<Trigger>()
+  for at in candidates {
+    previous = triggers.last()?.at else -1
+    used = candidates.filter(i => previous < i <= at and pulses[at].time - pulses[i].time <= window)
+    if required.all(panel => used.any(i => pulses[i].panel == panel)) {
+      triggers.push(Trigger { at, used })
+    }
+  }
+
+  triggers
+}
+
+// Returns the positions of a particle's pulses in the required panels.
+fn own_pulses(setup: Setup, pulses: [Pulse], particle: Size) -> List<Int> {
+  List.filled_by(pulses.size, at => at).filter(at => {
+    pulses[at].origin == :crossing(particle) and setup.rule.required.has(pulses[at].panel)
+  })
+}
+
+fn model(setup: Setup, particle_count: Size, pulses: [Pulse]) -> (List<Event>, List<Outcome>, Int) {
+  Rule { required, window } = setup.rule
+  firings = List.filled_by(pulses.size, at => at).filter(at => fires(setup, pulses, at))
+  triggers = find_triggers(setup, pulses, firings)
+  owned = List.filled_by(particle_count, particle => own_pulses(setup, pulses, particle))
+
+  var events = List<Event>(), busy_with = List<Int>()
+  for trigger in triggers {
+    time = pulses[trigger.at].time
+    owner = owned.find_where(own => own.size == required.size and own.all(i => trigger.used.has(i)))
+    if events.any(event => time < event.time + setup.dead_time) {
+      if owner is some(particle) { busy_with.push(particle) }
+      continue
+    }
+
+    events.push(Event {
+      time,
+      truth: if owner is some(particle) { :real(particle) } else { :accident },
+      firings: trigger.used.map(i => pulses[i]),
+      other_firings: firings.map(i => pulses[i]).filter(other => {
+        not required.has(other.panel) and (other.time - time).abs() <= window
+      }),
+    })
+  }
+
+  outcomes = List.filled_by(particle_count, particle => {
+    own = owned[particle]
+    if events.find_where(event => event.truth == :real(particle)) is some(event) {
+      return Outcome.recorded(event)
+    }
+
+    if busy_with.has(particle) { return :missed(:recorder_busy) }
+    if own.size < required.size { return :missed(:no_pulse) }
+    if pulses[own[own.size - 1]].time - pulses[own[0]].time > window {
+      return :missed(:out_of_window)
+    }
+
+    swallowed = own.first_where(i => not firings.has(i)) else pulses.size
+    used = triggers.first_where(trigger => own.any(i => trigger.used.has(i)))?.at else pulses.size
+    if swallowed == used { panic("nothing explains this miss") }
+    :missed(if swallowed < used { :piled_up } else { :preempted })
+  })
+
+  (events, outcomes, triggers.size - events.size)
+}
+
+fn expect_agreement(setup: Setup, arrivals: [Arrival]) -> List<Outcome> {
+  var bench = Bench.new(setup), pulses = List<Pulse>()
+  for arrival in arrivals {
+    bench.receive(arrival)
+    if arrival is :pulse(pulse) { pulses.push(pulse) }
+  }
+
+  report = bench.finish()
+  (events, outcomes, _) = model(setup, arrivals.size - pulses.size, pulses)
+  expect report.events == events
+  expect report.crossings.map(crossing => crossing.outcome) == outcomes
+  outcomes
+}
+
+// These are small, so that pulses often tie and land on the ends of windows.
+type Tick = Int where 0 <= it <= 6
+type PanelIndex = Int where 0 <= it <= 2
+type Cause = particle([Tick?; 3]) | noise(PanelIndex)
+
+const rules: List<List<Int>> = [[1], [2, 0], [0, 1, 2]]
+const track = Track { time: 0, x: 0.0, y: 0.0, z: 0.0, slope_x: 0.0, slope_y: 0.0 }
+
+// Each cause comes with the time since the one before.
+fn arrivals_of(causes: [(Tick, Cause)], required: [Int]) -> List<Arrival> {
+  var crossings = List<Arrival>(), pulses = List<Pulse>(), now = 0
+  for (gap, cause) in causes {
+    now += gap
+    match cause {
+      :noise(panel) => pulses.push(Pulse { time: now, panel, origin: :noise })
+      :particle(delays) => {
+        origin = Origin.crossing(crossings.size)
+        for panel, delay in delays {
+          if delay is some(ticks) { pulses.push(Pulse { time: now + ticks, panel, origin }) }
+        }
+
+        times = required.filter_map(panel => delays[panel]).sorted()
+        spread = if times.size == required.size { times[times.size - 1] - times[0] } else { none }
+        crossings.push(:crossing(Particle { track, spread }))
+      }
+    }
+  }
+
+  crossings + pulses.sorted_by(pulse => pulse.time).map(pulse => Arrival.pulse(pulse))
+}
+
+test "the bench agrees with the model on any pulses" (
+  causes: List<(Tick, Cause)>,
+  widths: [Tick; 3],
+  window: Tick,
+  dead_time: Tick,
+) {
+  panels = widths.map(pulse_width => Panel { width: 1.0, length: 1.0, pulse_width })
+  for required in rules {
+    setup = Setup { panels, rule: Rule { required, window }, dead_time, duration: 0 }
+    _ = expect_agreement(setup, arrivals_of(causes, required))
+  }
+}
+
+test "the bench agrees with the model in a crowded run" {
+  panel = Panel {
+    width: 1.0,
+    length: 1.0,
+    efficiency: 0.9,
+    noise_rate: 1e7,
+    jitter: 5000,
+    pulse_width: 4000,
+    afterpulse_chance: 0.3,
+    afterpulse_delay: 10_000,
+  }
+
+  setup = Setup {
+    panels: [Panel { ..panel, z: 0.2 }, Panel { ..panel, z: 0.1, cable_delay: 8000 }, panel],
+    rule: Rule { required: each(rules[1..]), window: 15_000 },
+    dead_time: 40_000,
+    flux: 2e7,
+    duration: 15_000_000,
+    seed: each(1, 2, 3),
+  }
+
+  outcomes = expect_agreement(setup, Source.new(setup).list())
+  expect outcomes.any(outcome => outcome is :recorded(_))
+  expect Miss.all.all(reason => outcomes.has(:missed(reason)))
+}
