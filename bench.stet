@@ -2,18 +2,11 @@
 
 import ./coincidence { Coincidence, Trigger }
 import ./discriminator { Discriminator }
-import ./ledger { Crossing, Ledger, Outcome }
-import ./recorder { Event, Recorder, Truth }
+import ./ledger { Ledger, Outcome }
+import ./recorder { Recorder, Truth }
+import ./report { Counts, PanelCounts, Report }
 import ./setup { Setup }
 import ./source { Arrival, Pulse }
-
-// What a run recorded, beside the truth.
-pub data Report {
-  // What the recorder kept, in order of time.
-  events: List<Event>,
-  // Each particle that crossed all of the required panels, in order of time.
-  crossings: List<Crossing>,
-}
 
 pub type Bench {
   discriminators: List<Discriminator>,
@@ -76,5 +69,11 @@ fn truth_of(firings: [Pulse], required: [Int]) -> Truth {
 
 // Call this once every pulse has arrived.
 pub fn Bench.finish(take self) -> Report {
-  Report { crossings: @ledger.close(), events: @recorder.events }
+  crossings = @ledger.close()
+  counts = Counts.of(@recorder.events, crossings, @recorder.ignored_triggers)
+  panels = @discriminators.map(discriminator => {
+    PanelCounts { pulses: discriminator.pulse_count, firings: discriminator.firing_count }
+  })
+
+  Report { events: @recorder.events, crossings, counts, panels }
 }

@@ -1,3 +1,4 @@
+import ./recorder { Event }
 import ./setup { Panel, Picoseconds, Rule }
 import ./sky { Track }
 import ./source { Origin, Particle }

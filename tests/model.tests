@@ -94,9 +94,10 @@ fn expect_agreement(setup: Setup, arrivals: [Arrival]) -> List<Outcome> {
   }
 
   report = bench.finish()
-  (events, outcomes, _) = model(setup, arrivals.size - pulses.size, pulses)
+  (events, outcomes, ignored_triggers) = model(setup, arrivals.size - pulses.size, pulses)
   expect report.events == events
   expect report.crossings.map(crossing => crossing.outcome) == outcomes
+  expect report.counts.ignored_triggers == ignored_triggers
   outcomes
 }
 
