@@ -1,19 +1,26 @@
 // Wires the electronics together, and tells the ledger what they do with each particle's pulses.
 
-import ./coincidence { Coincidence, Trigger }
+import ./coincidence { Coincidence, Trigger, meets_rule }
 import ./discriminator { Discriminator }
 import ./ledger { Ledger, Outcome }
 import ./recorder { Recorder, Truth }
-import ./report { Counts, PanelCounts, Report }
+import ./report { Counts, PanelCounts, Report, adds_up, agree, is_truthful, outcomes_of }
 import ./setup { Setup }
 import ./source { Arrival, Pulse }
 
 pub type Bench {
   discriminators: List<Discriminator>,
-  coincidence: Coincidence,
-  recorder: Recorder,
+  pub readonly coincidence: Coincidence,
+  pub readonly recorder: Recorder,
   ledger: Ledger,
 }
+  claim every event in @recorder.events { meets_rule(event.firings, event.time, @coincidence.rule) }
+  claim every event in @recorder.events {
+    is_truthful(event.truth, event.firings, @coincidence.rule.required)
+  }
+  claim agree(@recorder.events, @ledger.outcomes)
+  claim @recorder.events.count(event => event.truth is :real(_))
+    == @ledger.outcomes.count(outcome => outcome is some(:recorded(_)))
 
 // The setup has to have passed its check.
 pub fn Bench.new(setup: Setup) -> Bench {
@@ -44,6 +51,9 @@ fn Bench.receive_pulse(edit self, pulse: Pulse) {
 }
 
 fn Bench.receive_trigger(edit self, trigger: Trigger, truth: Truth) {
+  proved require meets_rule(trigger.firings, trigger.time, @coincidence.rule)
+  proved require is_truthful(truth, trigger.firings, @coincidence.rule.required)
+
   event = @recorder.offer(trigger, truth)
   if truth is :real(crossing) {
     @ledger.settle(
@@ -69,6 +79,10 @@ fn truth_of(firings: [Pulse], required: [Int]) -> Truth {
 
 // Call this once every pulse has arrived.
 pub fn Bench.finish(take self) -> Report {
+  claim result.events == old @recorder.events
+  claim agree(result.events, outcomes_of(result.crossings))
+  claim adds_up(result)
+
   crossings = @ledger.close()
   counts = Counts.of(@recorder.events, crossings, @recorder.ignored_triggers)
   panels = @discriminators.map(discriminator => {

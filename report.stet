@@ -1,7 +1,8 @@
 // What a run gives back: the recorded events, beside the truth.
 
-import ./ledger { Crossing, Miss }
-import ./recorder { Event }
+import ./ledger { Crossing, Miss, Outcome }
+import ./recorder { Event, Truth }
+import ./source { Pulse }
 
 pub data Report {
   // What the recorder kept, in order of time.
@@ -38,6 +39,45 @@ pub data PanelCounts {
   pulses: Size,
   // Those that didn't overlap an earlier one. This is what a scaler would show.
   firings: Size,
+}
+
+// Each crossing is in exactly one of the counts, and so is each event.
+pub spec fn adds_up(report: Report) -> Bool {
+  Counts { real, accidents, missed, .. } = report.counts
+  misses = missed.no_pulse
+    + missed.out_of_window
+    + missed.piled_up
+    + missed.preempted
+    + missed.recorder_busy
+  real + misses == report.crossings.size and real + accidents == report.events.size
+}
+
+// The real events and the recorded crossings pair off.
+pub spec fn agree(events: [Event], outcomes: [Outcome?]) -> Bool {
+  (every index, event in events {
+    if event.truth is :real(crossing) {
+      crossing < outcomes.size and outcomes[crossing] == Outcome.recorded(index)
+    }
+  })
+    and (every index, outcome in outcomes {
+      if outcome is some(:recorded(event)) {
+        event < events.size and events[event].truth == :real(index)
+      }
+    })
+}
+
+pub spec fn outcomes_of(crossings: [Crossing]) -> [Outcome?] {
+  crossings.map(crossing => some(crossing.outcome))
+}
+
+// If the firings are called real, that particle fired every required panel.
+pub spec fn is_truthful(truth: Truth, firings: [Pulse], required: [Int]) -> Bool {
+  :real(crossing) = truth else return true
+  every panel in required {
+    any firing in firings {
+      firing.panel == panel and firing.origin == :crossing(crossing)
+    }
+  }
 }
 
 pub fn Counts.of(events: [Event], crossings: [Crossing], ignored_triggers: Size) -> Counts {
