@@ -7,21 +7,20 @@ import ./report { Report, adds_up, agree, is_truthful, outcomes_of }
 import ./setup { Setup, Problem }
 import ./source { Source }
 
-// Says whether a setup can be simulated.
-export fn check(setup: Setup) fails Problem { setup.check() }
-
 // Runs the bench for the setup's duration, and then until the last pulse has arrived.
 export fn run(setup: Setup) -> Report fails Problem {
-  // An event is recorded only when the required panels fire within the window...
+  // An event is recorded only when the required panels fire within the window.
   claim if succeeds {
     every event in result.events { meets_rule(event.firings, event.time, setup.rule) }
   }
 
-  // ...and the recorder is free.
+  // An event is recorded only when the recorder is free.
   claim if succeeds { are_apart(result.events, setup.dead_time) }
 
   // A real event and its particle name each other, so neither is counted twice.
   claim if succeeds { agree(result.events, outcomes_of(result.crossings)) }
+
+  // Each crossing is counted once, as recorded or under one reason for a miss.
   claim if succeeds { adds_up(result) }
 
   // Noise and other particles are never passed off as a crossing.

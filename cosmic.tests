@@ -96,7 +96,7 @@ test "a seed repeats its run" {
 
 test "a bad setup is refused, and an empty run is empty" {
   expect run(Setup { ..pair, panels: [] }) fails :unknown_panel(0)
-  expect check(Setup { ..pair, dead_time: -1 }) fails :bad_setting(:dead_time)
+  expect run(Setup { ..pair, dead_time: -1 }) fails :bad_setting(:dead_time)
   expect run(Setup { ..pair, duration: 0 }).panels[0] == PanelCounts { pulses: 0, firings: 0 }
 }
 
