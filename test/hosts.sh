@@ -11,3 +11,22 @@ build() {
 
 build tests
 dist/tests
+
+# The caller's table has to add up, and its accidents have to be near the 38 that its rates predict
+# in a quarter of an hour.
+build panel_check
+dist/panel_check 0.25 | awk '
+  /^Crossings/ { crossings = $NF }
+  /^  (recorded|missed)/ { counted += $NF }
+  /^  accidents/ { accidents = $NF }
+  / ns .*%$/ { windows++ }
+  END { exit !(crossings > 1000 && counted == crossings && accidents > 13 && accidents < 63 && windows == 5) }'
+
+refuses() {
+  status=0
+  message=$(dist/panel_check "$1" 2>&1) || status=$?
+  test "$status: $message" = "$2"
+}
+
+refuses -1 "1: panel_check: duration must be from 0 to 100 days"
+refuses soon "2: usage: panel_check [HOURS]"

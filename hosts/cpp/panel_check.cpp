@@ -1,0 +1,108 @@
+// Predicts the check of a new panel, which lies between two trusted ones that make the trigger.
+//
+//     panel_check [HOURS]
+#include <algorithm>
+#include <cinttypes>
+#include <cstdio>
+#include <cstdlib>
+#include <map>
+
+#include "cosmic.hpp"
+
+using namespace std::chrono_literals;
+
+namespace {
+
+enum { top, middle, bottom };
+
+cosmic::Panel panel_at(double z, cosmic::Time cable_delay) {
+  return {.z = z, .width = 0.3, .length = 0.3, .efficiency = 0.97, .noise_rate = 800, .cable_delay = cable_delay,
+          .jitter = 1.5ns, .pulse_width = 20ns, .afterpulse_chance = 0.05, .afterpulse_delay = 400ns};
+}
+
+cosmic::Setup workshop_bench(cosmic::Time duration) {
+  cosmic::Setup setup = {
+      .panels = {panel_at(0.6, 10ns), panel_at(0.3, 15ns), panel_at(0.0, 15ns)},
+      .rule = {.required = {top, bottom}, .window = 30ns},
+      .dead_time = 20ms,
+      .duration = duration,
+      .seed = 1,
+  };
+  setup.panels[middle].efficiency = 0.9;
+  return setup;
+}
+
+void print_count(const char *label, std::int64_t count) { std::printf("%-28s %8" PRId64 "\n", label, count); }
+
+void print_counts(const cosmic::Run &run) {
+  const cosmic_Counts &counts = run.counts();
+  print_count("Events", run.events().size());
+  print_count("  real", counts.real);
+  print_count("  accidents", counts.accidents);
+  print_count("Crossings", run.crossings().size());
+  print_count("  recorded", counts.real);
+  print_count("  missed: no pulse", counts.missed.no_pulse);
+  print_count("  missed: out of the window", counts.missed.out_of_window);
+  print_count("  missed: piled up", counts.missed.piled_up);
+  print_count("  missed: preempted", counts.missed.preempted);
+  print_count("  missed: recorder busy", counts.missed.recorder_busy);
+}
+
+// Accidents lower what the workshop measures, since no particle went through the middle panel.
+double apparent_efficiency(const cosmic::Run &run) {
+  const double seen = std::ranges::count_if(run.events(), [](auto &event) { return event.other_firings.size > 0; });
+  return 100 * seen / run.events().size();
+}
+
+void plot_time_differences(const cosmic::Run &run) {
+  constexpr int bin_ns = 2;
+  std::map<int, long> bins;
+  for (const cosmic_Event &event : run.events()) {
+    std::int64_t times[3] = {};
+    for (const cosmic_Pulse &firing : cosmic::firings(event)) times[firing.panel] = firing.time;
+    bins[std::lround((times[bottom] - times[top]) / (1000.0 * bin_ns))]++;
+  }
+
+  long tallest = 1;
+  for (auto [bin, count] : bins) tallest = std::max(tallest, count);
+  std::puts("\nBottom minus top");
+  for (int bin = -2; bin <= 9; bin++) {
+    std::printf("%4d ns %8ld |%s\n", bin * bin_ns, bins[bin], std::string(40 * bins[bin] / tallest, '#').c_str());
+  }
+}
+
+// The seed stays the same, so each window is tried on the same pulses.
+void scan_windows(cosmic::Setup setup) {
+  std::puts("\n  Window     Real  Accidents  Out of window  The 90% panel reads");
+  for (int nanoseconds : {5, 10, 30, 100, 1000}) {
+    setup.rule.window = nanoseconds * 1ns;
+    const cosmic::Run run(setup);
+    const cosmic_Counts &counts = run.counts();
+    std::printf("%5d ns %8" PRId64 " %10" PRId64 " %14" PRId64, nanoseconds, counts.real, counts.accidents,
+                counts.missed.out_of_window);
+    if (!run.events().empty()) std::printf(" %19.1f%%", apparent_efficiency(run));
+    std::puts("");
+  }
+}
+
+}  // namespace
+
+int main(int argc, char **argv) {
+  char *end = nullptr;
+  const double hours = argc > 1 ? std::strtod(argv[1], &end) : 1;
+  if (argc > 2 || (end && (end == argv[1] || *end))) {
+    std::fputs("usage: panel_check [HOURS]\n", stderr);
+    return 2;
+  }
+
+  try {
+    const cosmic::Setup setup = workshop_bench(hours * 1h);
+    const cosmic::Run run(setup);
+    print_counts(run);
+    plot_time_differences(run);
+    scan_windows(setup);
+  } catch (const std::exception &error) {
+    std::fprintf(stderr, "panel_check: %s\n", error.what());
+    return 1;
+  }
+}
