@@ -16,3 +16,17 @@ SPEC.md leaves these open. Each has the answer that the library gives today.
 5. The counts are those that a real bench would see: they match the known rates of particles, accidents and dead time.
 6. The same setup and seed give the same run.
 7. A setup that makes no sense is refused with a reason, and never crashes the caller.
+
+## Other rules
+- The window runs from the first required firing to the last, and includes both ends. The event's time is that of the last.
+- A trigger uses up the required panels' firings in its window, even if the recorder ignores it. The next trigger needs new ones.
+- The recorder is free again at exactly the dead time, and a panel at exactly the pulse width.
+- If several reasons fit a miss, `no_pulse` comes first, then `out_of_window`, and then whichever happened first.
+- An afterpulse isn't its particle's own pulse, so a trigger that needs one is an accident.
+- A particle's pulse or a noise pulse has at most one afterpulse, after an exponential wait. An afterpulse has none.
+- Jitter is normal, and cut off at six standard deviations. It can make a time negative at the very start of a run.
+- Particles and noise stop at the duration, and pulses that are on their way still arrive. So an event can be later than the duration.
+- Pulses in the same picosecond are taken one at a time, in an order that the seed fixes.
+- A seed gives the same particles while the flux and the panels' sizes and positions stay the same. The window, the dead time and the pulse widths don't change its pulses.
+- A rule that names a panel twice is refused, since it's most likely a slip for another panel.
+- Positions are within 1000 meters of the origin on each axis, sides are at most 1000 meters, and a noise rate or the flux is at most 1e9.
