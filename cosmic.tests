@@ -49,12 +49,31 @@ test "a telescope sees the rate that its shape predicts" {
   expect report.counts.real == report.crossings.size and report.counts.accidents == 0
 }
 
+test "panels between two that are alike take nothing from their rate" {
+  // They're so close that even very slanted tracks cross them all.
+  top = Panel { ..square, z: 0.3 }
+  panels = [top, Panel { ..square, z: 0.2 }, Panel { ..square, z: 0.1 }, square]
+  outer = Setup { ..pair, panels, rule: Rule { ..pair.rule, required: [0, 3] } }
+  required = each<List<Int>>([0, 1, 3], [3, 2, 1, 0])
+  report = run(Setup { ..outer, rule: Rule { ..pair.rule, required } })
+  expect is_about(report.crossings.size, 100.0 * telescope_rate(top, square, 100.0))
+  expect report.crossings == run(outer).crossings
+  expect report.counts.real == report.crossings.size and report.counts.accidents == 0
+}
+
 test "noise makes accidents at twice the window times the two rates" {
   panels = [Panel { ..square, noise_rate: 2000.0 }, Panel { ..square, noise_rate: 1000.0 }]
   rule = Rule { required: [0, 1], window: 5 * microsecond }
   report = run(Setup { panels, rule, flux: 0.0, duration: 50 * second })
   expect is_about(report.counts.accidents, 50.0 * 2.0 * 5e-6 * 2000.0 * 1000.0)
   expect report.counts.real == 0 and report.crossings.is_empty()
+}
+
+test "three panels make accidents at three times the window squared times their rates" {
+  panels = [1000.0, 2000.0, 1500.0].map(noise_rate => Panel { ..square, noise_rate })
+  rule = Rule { required: [0, 1, 2], window: 20 * microsecond }
+  report = run(Setup { panels, rule, flux: 0.0, duration: 100 * second })
+  expect is_about(report.counts.accidents, 100.0 * 3.0 * 20e-6.powi(2) * 1000.0 * 2000.0 * 1500.0)
 }
 
 test "a recorder keeps n / (1 + n * dead time) of n triggers a second" {

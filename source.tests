@@ -89,3 +89,38 @@ test "a seed's particles don't depend on the noise or the afterpulses" {
   expect arrivals_of(Setup { ..setup, panels: [noisy, quiet] }).0 == particles
   expect arrivals_of(Setup { ..setup, seed: 1 }).0 != particles
 }
+
+// They're wide, close and out of line, so that slanted tracks cross some sets of them and not
+// others. Two are level with each other, and the highest isn't first.
+const staggered: List<Panel> = [
+  Panel { x: 0.2, z: 0.1, width: 1.5, length: 0.8, efficiency: 0.5 },
+  Panel { y: -0.1, z: 0.25, width: 1.0, length: 1.2, jitter: 500 },
+  Panel { x: -0.2, y: 0.1, width: 0.9, length: 1.0, efficiency: 0.0 },
+  Panel { x: 0.1, y: 0.2, z: 0.1, width: 1.1, length: 0.7 },
+]
+
+fn tracks_of(setup: Setup) -> List<Track> { arrivals_of(setup).0.map(particle => particle.track) }
+
+// This doesn't call the library's own test.
+fn passes_through(track: Track, panel: Panel) -> Bool {
+  x = track.x + track.slope_x * (track.z - panel.z)
+  y = track.y + track.slope_y * (track.z - panel.z)
+  panel.x - panel.width / 2.0 <= x <= panel.x + panel.width / 2.0
+    and panel.y - panel.length / 2.0 <= y <= panel.y + panel.length / 2.0
+}
+
+test "a rule lists exactly the particles that pass through all of its panels" {
+  required = each<List<Int>>([0, 3], [2, 1], [0, 1, 2], [3, 2, 0], [1, 3, 2], [3, 0, 2, 1])
+  setup = Setup { ..bench_of(staggered, [required[0]]), duration: 200 * millisecond }
+
+  // A rule of one panel lists as many as the flux says, and the rule doesn't change the particles.
+  candidates = tracks_of(setup)
+  first = staggered[required[0]]
+  expect is_about(candidates.size, 2000.0 * first.width * first.length)
+
+  listed = tracks_of(Setup { ..setup, rule: Rule { required, window: 0 } })
+  expect listed
+    == candidates.filter(track => required.all(index => passes_through(track, staggered[index])))
+  expect listed.any(track => track.slope_x > 1.0) and listed.any(track => track.slope_x < -1.0)
+  expect listed.any(track => track.slope_y > 1.0) and listed.any(track => track.slope_y < -1.0)
+}
