@@ -52,7 +52,7 @@ pub fn Source.new(setup: Setup) -> Source {
   noise_rates = setup.panels.map(panel => panel.noise_rate)
   max_jitter = setup.panels.map(panel => panel.jitter).max() else panic("a bench has a panel")
   Source {
-    panels: setup.panels,
+    panels: setup.panels.map(without_pulse_width),
     required: setup.rule.required,
     particles: Process.new(rates, setup.duration, random.stream(setup.seed, 0)),
     noise: Process.new(noise_rates, setup.duration, random.stream(setup.seed, 1)),
@@ -61,6 +61,26 @@ pub fn Source.new(setup: Setup) -> Source {
     afterpulse_rng: random.stream(setup.seed, 4),
     max_lead: max_deviations * max_jitter,
   }
+}
+
+// A source doesn't keep the widths, so nothing that it does later can depend on them.
+fn without_pulse_width(panel: Panel) -> Panel { Panel { ..panel, pulse_width: 0 } }
+
+// The window, the dead time and the pulse widths don't change a seed's pulses, since they don't
+// change the source at all.
+pub proof fn electronics_leave_the_source_alone(a: Setup, b: Setup) {
+  require a.rule.required == b.rule.required and a.duration == b.duration and a.seed == b.seed
+  require identical(a.flux, b.flux) and a.panels.size == b.panels.size
+  require every index, panel in a.panels {
+    identical(b.panels[index], Panel { ..panel, pulse_width: b.panels[index].pulse_width })
+  }
+
+  claim if Source.new(a) returns first and Source.new(b) returns second { identical(first, second) }
+
+  prove identical(a.panels.map(without_pulse_width), b.panels.map(without_pulse_width))
+  prove identical(a.panels.map(panel => panel.noise_rate), b.panels.map(panel => panel.noise_rate))
+  prove identical(a.panels.map(panel => panel.jitter), b.panels.map(panel => panel.jitter))
+  prove identical(sky.crossing_rates(a.panels, a.flux), sky.crossing_rates(b.panels, b.flux))
 }
 
 const end_of_time = Int.max_value()

@@ -124,3 +124,53 @@ test "a rule lists exactly the particles that pass through all of its panels" {
   expect listed.any(track => track.slope_x > 1.0) and listed.any(track => track.slope_x < -1.0)
   expect listed.any(track => track.slope_y > 1.0) and listed.any(track => track.slope_y < -1.0)
 }
+
+// Every kind of pulse, in every panel that can make it.
+const lively = Setup {
+  ..bench_of(staggered.map(panel => with_noise_and_echoes(panel)), [0, 1]),
+  duration: 20 * millisecond,
+}
+
+fn with_noise_and_echoes(panel: Panel) -> Panel {
+  Panel { ..panel, noise_rate: 5000.0, afterpulse_chance: 0.3, afterpulse_delay: microsecond }
+}
+
+test "the window, the dead time and the pulse widths don't change a seed's pulses" {
+  time = each(1, 30 * nanosecond, millisecond, 3600 * second)
+  changed = each(
+    Setup { ..lively, rule: Rule { ..lively.rule, window: time } },
+    Setup { ..lively, dead_time: time },
+    Setup { ..lively, panels: lively.panels.map(panel => Panel { ..panel, pulse_width: time }) },
+  )
+
+  expect Source.new(changed).list() == Source.new(lively).list()
+}
+
+test "a seed's tracks don't depend on how the panels respond" {
+  panels = lively.panels.map(panel => {
+    Panel { x: panel.x, y: panel.y, z: panel.z, width: panel.width, length: panel.length }
+  })
+
+  expect tracks_of(Setup { ..lively, panels }) == tracks_of(lively)
+
+  delayed = panels.map(panel => Panel { ..panel, cable_delay: millisecond, jitter: millisecond })
+  expect tracks_of(Setup { ..lively, panels: delayed }) == tracks_of(lively)
+}
+
+// Returns something that each of the source's five generators chose.
+fn first_draws(seed: u64) -> List<Int> {
+  var source = Source.new(Setup { ..bench_of([Panel { ..square, noise_rate: 1e4 }], [0]), seed })
+  times = [source.particles.next_time, source.noise.next_time].filter_map(time => time)
+  rngs = [source.track_rng, source.response_rng, source.afterpulse_rng]
+  times + rngs.map(rng => first_wait(rng))
+}
+
+// This is what a Process with the same generator would choose first.
+fn first_wait(take rng: Rng) -> Picoseconds {
+  Process.new([1e4], second, rng).next_time else panic("something happens in a second")
+}
+
+test "no two jobs or seeds share their random numbers" {
+  draws = [0, 1, 2, 1 << 32, 1 << 62].flat_map(seed => first_draws(u64(seed)))
+  expect Set.of(draws).size == 25
+}
