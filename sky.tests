@@ -36,6 +36,42 @@ test "a slanted track crosses the panels that lie on its line" {
   expect track.zenith_angle().is_near(0.6435, 0.0001)
 }
 
+test "a slope along y counts as much as one along x" {
+  track = Track { time: 0, x: 1.0, y: 2.0, z: 7.0, slope_x: 0.25, slope_y: -1.0 / 3.0 }
+  below = Panel { x: 4.0, y: -2.0, z: -5.0, width: 0.01, length: 0.01 }
+  expect track.crosses(below)
+
+  // It goes 3 m along x and 4 m along y while it falls 12 m, and light takes 43.363 ns for 13 m.
+  expect track.time_at(below) == 43_363
+  expect track.zenith_angle().cos().is_near(12.0 / 13.0, 1e-12)
+}
+
+test "tracks cover a panel evenly, whichever way they point" {
+  tracks = tracks_through([Panel { x: 5.0, y: -2.0, width: 2.0, length: 0.5 }])
+
+  // Each of these four should be spread evenly from 0 to 1, and say nothing about the others.
+  tenths = tracks.map(track => {
+    turns = track.slope_y.atan2(track.slope_x) / (2.0 * pi) + 0.5
+    shares = [
+      (track.x - 4.0) / 2.0,
+      (track.y + 2.25) / 0.5,
+      turns,
+      track.zenith_angle().cos().powi(4),
+    ]
+    shares.map(share => (10.0 * share).floor())
+  })
+
+  for i in 0..4 {
+    for tenth in 0..10 {
+      expect is_share(tenths.count(each => each[i] == F64(tenth)), 0.1)
+    }
+
+    for j in 0..i {
+      expect is_share(tenths.count(each => each[i] == each[j]), 0.1)
+    }
+  }
+}
+
 test "tracks come from all around, and mostly from overhead" {
   tracks = tracks_through([Panel { x: 5.0, y: -2.0, width: 2.0, length: 0.5 }])
   expect tracks.size == draws

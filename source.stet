@@ -143,6 +143,8 @@ fn draw_pulse_time(track: Track, panel: Panel, edit rng: Rng) -> Picoseconds? {
 }
 
 fn draw_jitter(deviation: Picoseconds, edit rng: Rng) -> Picoseconds {
+  claim -6 * deviation <= result <= 6 * deviation
+
   loop {
     jitter = rounded(F64(deviation) * rng.normal())
     if jitter.abs() <= max_deviations * deviation { return jitter }

@@ -57,6 +57,15 @@ test "jitter has the deviation that was asked for" {
   expect is_about(particles.count(each => each.spread is some(gap) and gap > 4000), 455.0)
 }
 
+test "jitter is normal on both sides, far into its tails" {
+  var rng = random.new(1)
+  side = each(1, -1)
+  jitters = List.filled_by(1_000_000, _ => side * draw_jitter(10_000, edit rng))
+  for (deviations, share) in [(0, 0.5), (1, 0.158655), (2, 0.02275), (3, 0.00135), (4, 3.167e-5)] {
+    expect is_about(jitters.count(jitter => jitter > deviations * 10_000), 1e6 * share)
+  }
+}
+
 test "a particle has no spread if a required panel gives no pulse" {
   panels = [Panel { ..square, efficiency: 0.8 }, square, Panel { ..square, efficiency: 0.0 }]
   (particles, pulses) = arrivals_of(bench_of(panels, [0, 1]))
@@ -79,6 +88,50 @@ test "a pulse has at most one afterpulse, which comes later by the mean delay" {
 
   waits = pulses.sum(pulse => if pulse.origin is :afterpulse { pulse.time } else { -pulse.time })
   expect is_about(waits / microsecond, F64(afterpulses))
+}
+
+// Returns the wait for each of a panel's afterpulses. Its other pulses have to be far apart.
+fn afterpulse_waits(pulses: [Pulse], panel: Size) -> List<Picoseconds> {
+  var waits = List<Picoseconds>(), cause = 0
+  for pulse in pulses.filter(pulse => pulse.panel == panel) {
+    if pulse.origin is :afterpulse { waits.push(pulse.time - cause) } else { cause = pulse.time }
+  }
+
+  waits
+}
+
+test "an afterpulse comes after an exponential wait, with its own panel's chance and mean" {
+  panels = [
+    Panel { ..square, afterpulse_chance: 0.9, afterpulse_delay: 2000, cable_delay: 5000 },
+    Panel { ..square, x: 2.0, afterpulse_chance: 0.4, afterpulse_delay: 30_000, noise_rate: 1e4 },
+  ]
+
+  (_, pulses) = arrivals_of(bench_of(panels, [0]))
+  for index, expected in [9000.0, 8000.0] {
+    waits = afterpulse_waits(pulses, index)
+    expect is_about(waits.size, expected)
+
+    // The share that's from a to b times the mean is exp(-a) - exp(-b).
+    multiples = waits.map(wait => F64(wait) / F64(panels[index].afterpulse_delay))
+    for (a, b) in [(0.0, 0.1), (0.1, 0.5), (0.5, 1.0), (1.0, 2.0), (2.0, 5.0), (5.0, 100.0)] {
+      share = (-a).exp() - (-b).exp()
+      expect is_about(multiples.count(multiple => a <= multiple < b), F64(waits.size) * share)
+    }
+  }
+}
+
+test "noise goes down its panel's cable, and still arrives after the run has ended" {
+  noisy = Panel { ..square, noise_rate: 1000.0 }
+  setup = Setup { ..bench_of([noisy, noisy], [0]), flux: 0.0 }
+  (_, pulses) = arrivals_of(setup)
+  (_, delayed) =
+    arrivals_of(Setup { ..setup, panels: [noisy, Panel { ..noisy, cable_delay: second }] })
+
+  expect is_about(pulses.size, 2000.0) and pulses.all(pulse => 0 <= pulse.time < second)
+  expect delayed
+    == pulses
+      .map(pulse => Pulse { ..pulse, time: pulse.time + pulse.panel * second })
+      .sorted_by(pulse => pulse.time)
 }
 
 test "a seed's particles don't depend on the noise or the afterpulses" {
