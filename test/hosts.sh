@@ -15,12 +15,29 @@ dist/tests
 # The caller's table has to add up, and its accidents have to be near the 38 that its rates predict
 # in a quarter of an hour.
 build panel_check
-dist/panel_check 0.25 | awk '
+table=$(dist/panel_check 0.25)
+echo "$table" | awk '
   /^Crossings/ { crossings = $NF }
   /^  (recorded|missed)/ { counted += $NF }
   /^  accidents/ { accidents = $NF }
   / ns .*%$/ { windows++ }
   END { exit !(crossings > 1000 && counted == crossings && accidents > 13 && accidents < 63 && windows == 5) }'
+
+# The scan tries each window on the same pulses. So its row for the bench's own 30 ns repeats the
+# counts above it, and a wider window never leaves more particles outside. At 10 ns there are
+# hardly any accidents, so the new panel reads close to its true 90%.
+echo "$table" | awk '
+  /^  real/ { real = $NF }
+  /^  accidents/ { accidents = $NF }
+  /out of the window/ { outside = $NF }
+  / ns .*%$/ {
+    if ($1 == 30) repeats = $3 == real && $4 == accidents && $5 == outside
+    if ($1 == 10) reading = $6 + 0
+    if ($1 == 5) narrowest = $5
+    else if ($5 > previous) grew = 1
+    previous = $5
+  }
+  END { exit !(repeats && !grew && narrowest > 1000 && reading > 86.5 && reading < 93) }'
 
 refuses() {
   status=0

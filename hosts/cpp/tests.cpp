@@ -4,6 +4,7 @@
 #include <cstdio>
 #include <cstdlib>
 #include <future>
+#include <utility>
 
 #include "cosmic.hpp"
 
@@ -95,6 +96,97 @@ void a_square_centimeter_sees_one_particle_a_minute() {
   EXPECT(is_about(steep, 108'000));
 }
 
+bool is_same_pulse(const cosmic_Pulse &a, const cosmic_Pulse &b) {
+  return a.time == b.time && a.panel == b.panel && a.origin.kind == b.origin.kind;
+}
+
+bool is_same_event(const cosmic_Event &a, const cosmic_Event &b) {
+  const auto pulses = [](const cosmic_PulseList &list) { return std::span(list.data, list.size); };
+  return a.time == b.time && a.truth.kind == b.truth.kind &&
+         std::ranges::equal(cosmic::firings(a), pulses(b.firings), is_same_pulse) &&
+         std::ranges::equal(cosmic::other_firings(a), pulses(b.other_firings), is_same_pulse);
+}
+
+bool is_same_crossing(const cosmic_Crossing &a, const cosmic_Crossing &b) {
+  return a.track.time == b.track.time && a.track.x == b.track.x && a.track.y == b.track.y &&
+         a.track.z == b.track.z && a.outcome.kind == b.outcome.kind;
+}
+
+bool is_same_singles(const cosmic_PanelCounts &a, const cosmic_PanelCounts &b) {
+  return a.pulses == b.pulses && a.firings == b.firings;
+}
+
+// Compares a run with what the library gives when it's called without cosmic.hpp.
+bool matches(const cosmic::Run &run, const cosmic_Setup &setup) {
+  cosmic_ReportOrProblem result = cosmic_run(&setup);
+  EXPECT(result.kind == cosmic_ReportOrProblem_ok);
+  cosmic_Report &report = result.ok;
+  const bool is_same =
+      std::ranges::equal(run.events(), std::span(report.events.data, report.events.size), is_same_event) &&
+      std::ranges::equal(run.crossings(), std::span(report.crossings.data, report.crossings.size), is_same_crossing) &&
+      std::ranges::equal(run.panels(), std::span(report.panels.data, report.panels.size), is_same_singles) &&
+      run.counts().ignored_triggers == report.counts.ignored_triggers;
+  cosmic_drop_Report(&report);
+  return is_same;
+}
+
+// No two numbers are alike, so a swap shows too. The fields go by position, so one that's added to
+// the library is a build error here until it has a value.
+void every_setting_reaches_the_library() {
+  const cosmic::Run run({
+      .panels = {{0.01, -0.02, 0.3, 1.1, 0.9, 0.85, 1e6, 3ns, 4ns, 21ns, 0.15, 110ns},
+                 {-0.03, 0.04, 0.2, 1.2, 0.8, 0.75, 2e6, 5ns, 6ns, 22ns, 0.25, 120ns},
+                 {0.05, 0.06, -0.1, 1.3, 0.7, 0.95, 3e6, 7ns, 8ns, 23ns, 0.35, 130ns}},
+      .rule = {{2, 0}, 25ns},
+      .dead_time = 300ns,
+      .flux = 4e6,
+      .duration = 2ms,
+      .seed = 0xfedc'ba98'7654'3211,
+  });
+
+  cosmic_Panel panels[] = {{0.01, -0.02, 0.3, 1.1, 0.9, 0.85, 1e6, 3000, 4000, 21'000, 0.15, 110'000},
+                           {-0.03, 0.04, 0.2, 1.2, 0.8, 0.75, 2e6, 5000, 6000, 22'000, 0.25, 120'000},
+                           {0.05, 0.06, -0.1, 1.3, 0.7, 0.95, 3e6, 7000, 8000, 23'000, 0.35, 130'000}};
+  std::int64_t required[] = {2, 0};
+  cosmic_Setup setup = {{panels, 3, 0}, {{required, 2, 0}, 25'000}, 300'000, 4e6, 2'000'000'000, 0xfedc'ba98'7654'3211};
+  EXPECT(matches(run, setup));
+
+  // That only shows something if each setting matters to this run.
+  const auto matters = [&](auto &...settings) {
+    const auto halving_shows = [&](auto &setting) {
+      const auto given = std::exchange(setting, setting / 2);
+      const bool shows = !matches(run, setup);
+      setting = given;
+      return shows;
+    };
+    return (halving_shows(settings) && ...);
+  };
+  EXPECT(matters(required[0], setup.rule.window, setup.dead_time, setup.flux, setup.duration, setup.seed));
+  for (cosmic_Panel &panel : panels) {
+    EXPECT(matters(panel.x, panel.y, panel.z, panel.width, panel.length, panel.efficiency, panel.noise_rate));
+    EXPECT(matters(panel.cable_delay, panel.jitter, panel.pulse_width, panel.afterpulse_chance, panel.afterpulse_delay));
+  }
+}
+
+void settings_that_are_left_out_mean_a_perfect_bench() {
+  const cosmic::Panel panel;
+  EXPECT(panel.x == 0 && panel.y == 0 && panel.z == 0 && panel.efficiency == 1);
+  EXPECT(panel.noise_rate == 0 && panel.afterpulse_chance == 0);
+  EXPECT(panel.cable_delay == 0s && panel.jitter == 0s && panel.pulse_width == 0s && panel.afterpulse_delay == 0s);
+
+  const cosmic::Setup setup;
+  EXPECT(setup.rule.window == 0s && setup.dead_time == 0s && setup.flux == 10'000.0 / 60 && setup.seed == 0);
+}
+
+void a_time_is_rounded_to_the_nearest_picosecond() {
+  for (auto [given, rounded] : {std::pair{1000.4, 1000}, {1000.6, 1001}}) {
+    const cosmic::Run run({.panels = {{.width = 1, .length = 1, .cable_delay = cosmic::Time(given)}},
+                           .rule = {{0}, 0ns},
+                           .duration = 1s});
+    EXPECT(!run.events().empty() && run.events()[0].time - run.crossings()[0].track.time == rounded);
+  }
+}
+
 std::string refusal(void (*change)(cosmic::Setup &)) {
   cosmic::Setup setup = crowded_bench(0);
   change(setup);
@@ -150,6 +242,9 @@ int main() {
   events_follow_the_rule();
   each_crossing_is_counted_once();
   a_square_centimeter_sees_one_particle_a_minute();
+  every_setting_reaches_the_library();
+  settings_that_are_left_out_mean_a_perfect_bench();
+  a_time_is_rounded_to_the_nearest_picosecond();
   a_bad_setup_throws();
   only_the_results_take_memory();
   threads_get_the_same_runs();
