@@ -4,11 +4,14 @@ import ./bench { Bench }
 import ./coincidence { meets_rule }
 import ./recorder { are_apart }
 import ./report { Report, adds_up, agree, is_truthful, outcomes_of }
-import ./setup { Setup, Problem }
+import ./setup { Setup, Problem, makes_sense }
 import ./source { Source }
 
 // Runs the bench for the setup's duration, and then until the last pulse has arrived.
 export fn run(setup: Setup) -> Report fails Problem {
+  // A setup is refused if it's outside the limits, and for no other reason.
+  claim succeeds == makes_sense(setup)
+
   // An event is recorded only when the required panels fire within the window.
   claim if succeeds {
     every event in result.events { meets_rule(event.firings, event.time, setup.rule) }

@@ -119,8 +119,40 @@ export fn Problem.message(self) -> Text {
   }
 }
 
+// The limits that README.md and NOTES.md give. It shares no constant or helper with the check.
+pub spec fn makes_sense(setup: Setup) -> Bool {
+  Rule { required, window } = setup.rule
+  setup.panels.all(panel => panel_makes_sense(panel))
+    and required.size > 0
+    and required.all(panel => 0 <= panel < setup.panels.size)
+    and (every i in 0..required.size {
+      every j in 0..i { required[i] != required[j] }
+    })
+    and is_within_hours(window, 1)
+    and is_within_hours(setup.dead_time, 1)
+    and is_within_hours(setup.duration, 100 * 24)
+    and 0.0 <= setup.flux <= 1e9
+}
+
+spec fn panel_makes_sense(panel: Panel) -> Bool {
+  [panel.x, panel.y, panel.z].all(meters => meters.abs() <= 1000.0)
+    and [panel.width, panel.length].all(meters => 0.0 < meters <= 1000.0)
+    and [panel.efficiency, panel.afterpulse_chance].all(chance => 0.0 <= chance <= 1.0)
+    and 0.0 <= panel.noise_rate <= 1e9
+    and is_within_hours(panel.cable_delay, 1)
+    and is_within_hours(panel.jitter, 1)
+    and is_within_hours(panel.pulse_width, 1)
+    and is_within_hours(panel.afterpulse_delay, 1)
+}
+
+spec fn is_within_hours(time: Picoseconds, hours: Int) -> Bool {
+  0 <= time <= hours * 3_600_000_000_000_000
+}
+
 // Fails with the first thing that's wrong.
 pub fn Setup.check(self) fails Problem {
+  claim succeeds == makes_sense(self)
+
   for index, panel in @panels {
     if panel.bad_setting() is some(setting) {
       fail :bad_panel(PanelSetting { panel: index, setting })

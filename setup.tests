@@ -68,4 +68,13 @@ test "a refusal says what's allowed" {
     == "panel 1: efficiency must be from 0 to 1"
   expect refusal(with_panel(Panel { ..square, width: 0.0 }))
     == "panel 1: size must be above 0 and at most 1000 meters"
+  expect refusal(with_panel(Panel { ..square, y: 1000.001 }))
+    == "panel 1: position must be from -1000 to 1000 meters"
+  expect refusal(with_panel(Panel { ..square, afterpulse_chance: -0.001 }))
+    == "panel 1: afterpulse_chance must be from 0 to 1"
+  expect refusal(with_panel(Panel { ..square, jitter: -1 }))
+    == "panel 1: jitter must be from 0 to an hour"
+  expect refusal(Setup { ..good, flux: each(-0.001, 1.001e9) }) == "flux must be from 0 to 1e9"
+  expect refusal(Setup { ..good, dead_time: -1 }) == "dead_time must be from 0 to an hour"
+  expect "{Problem.unknown_panel(7)}" == "the rule requires panel 7, which doesn't exist"
 }
