@@ -12,7 +12,7 @@ pub type Bench {
   discriminators: List<Discriminator>,
   pub readonly coincidence: Coincidence,
   pub readonly recorder: Recorder,
-  ledger: Ledger,
+  pub readonly ledger: Ledger,
 }
   claim every event in @recorder.events { meets_rule(event.firings, event.time, @coincidence.rule) }
   claim every event in @recorder.events {
@@ -33,6 +33,11 @@ pub fn Bench.new(setup: Setup) -> Bench {
 }
 
 pub fn Bench.receive(edit self, arrival: Arrival) {
+  claim identical(
+    @ledger.tracks,
+    old @ledger.tracks + if arrival is :crossing(particle) { [particle.track] } else { [] },
+  )
+
   match arrival {
     :crossing(particle) => @ledger.open(particle, @coincidence.rule.window)
     :pulse(pulse) => @receive_pulse(pulse)
@@ -82,6 +87,7 @@ pub fn Bench.finish(take self) -> Report {
   claim result.events == old @recorder.events
   claim agree(result.events, outcomes_of(result.crossings))
   claim adds_up(result)
+  claim identical(result.crossings.map(crossing => crossing.track), old @ledger.tracks)
 
   crossings = @ledger.close()
   counts = Counts.of(@recorder.events, crossings, @recorder.ignored_triggers)

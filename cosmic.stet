@@ -5,7 +5,8 @@ import ./coincidence { meets_rule }
 import ./recorder { are_apart }
 import ./report { Report, adds_up, agree, is_truthful, outcomes_of }
 import ./setup { Setup, Problem, makes_sense }
-import ./source { Source }
+import ./source { Source, drawn_crossings, crosses_all }
+import ./sky { Track }
 
 // Runs the bench for the setup's duration, and then until the last pulse has arrived.
 export fn run(setup: Setup) -> Report fails Problem {
@@ -19,6 +20,17 @@ export fn run(setup: Setup) -> Report fails Problem {
 
   // An event is recorded only when the recorder is free.
   claim if succeeds { are_apart(result.events, setup.dead_time) }
+
+  // Every particle that crosses the required panels is listed, once, and no other is.
+  claim if succeeds {
+    identical(
+      result.crossings.map(crossing => crossing.track),
+      drawn_crossings(setup.panels, setup.rule.required),
+    )
+  }
+
+  // It doesn't stop while the source has more to give.
+  claim if succeeds { last Source.next returned none }
 
   // A real event and its particle name each other, so neither is counted twice.
   claim if succeeds { agree(result.events, outcomes_of(result.crossings)) }
@@ -34,6 +46,19 @@ export fn run(setup: Setup) -> Report fails Problem {
   setup.check()
 
   var bench = Bench.new(setup)
-  for arrival in Source.new(setup) { bench.receive(arrival) }
+  source = Source.new(setup)
+  spec panels = source.panels
+  prove every track: Track {
+    crosses_all(track, panels, setup.rule.required)
+      == crosses_all(track, setup.panels, setup.rule.required)
+  }
+
+  for arrival in source {
+    invariant identical(_rest.panels, panels) and _rest.required == setup.rule.required
+    invariant identical(bench.ledger.tracks, drawn_crossings(panels, setup.rule.required))
+
+    bench.receive(arrival)
+  }
+
   bench.finish()
 }

@@ -25,7 +25,7 @@ pub type Outcome = recorded(Size) | missed(Miss)
 pub data Crossing { track: Track, outcome: Outcome }
 
 pub type Ledger {
-  tracks: List<Track> = [],
+  pub readonly tracks: List<Track> = [],
   // An outcome is none while the particle could still be recorded.
   pub readonly outcomes: List<Outcome?> = [],
 }
@@ -62,6 +62,7 @@ pub fn Ledger.settle(edit self, index: Size, outcome: Outcome) {
 pub fn Ledger.close(self) -> List<Crossing> {
   claim result.size == @outcomes.size
   claim every index, crossing in result { @outcomes[index] == crossing.outcome }
+  claim every index, crossing in result { identical(@tracks[index], crossing.track) }
 
   List.filled_by(@outcomes.size, index => {
     outcome = @outcomes[index] else panic("every particle is recorded or missed in the end")

@@ -27,13 +27,28 @@ pub data Particle {
 // A crossing comes before any of its pulses, and crossings are numbered from 0 as they come.
 pub type Arrival = crossing(Particle) | pulse(Pulse)
 
+// The tracks drawn from the sky so far that cross all of the required panels, in order.
+pub spec fn drawn_crossings(panels: [Panel], required: [Int]) -> [Track] {
+  sky.draw_track.calls.flat_map(call => {
+    if call.result is some(some(track)) and crosses_all(track, panels, required) {
+      [track]
+    } else {
+      []
+    }
+  })
+}
+
+pub spec fn crosses_all(track: Track, panels: [Panel], required: [Int]) -> Bool {
+  every index in required { panels.get(index) is some(panel) and track.crosses(panel) }
+}
+
 // Jitter is cut off at this many standard deviations, so that a pulse can only be so early.
 const max_deviations = 6
 
 // It holds only the pulses that are on their way, so a long run takes no more memory.
 pub type Source {
-  panels: List<Panel>,
-  required: List<Int>,
+  pub readonly panels: List<Panel>,
+  pub readonly required: List<Int>,
   particles: Process,
   noise: Process,
   track_rng: Rng,
@@ -87,7 +102,15 @@ const end_of_time = Int.max_value()
 
 pub Source is Iterator {
   fn next(edit self) -> Arrival? {
+    // It stops at the first crossing that it draws, and returns that.
+    claim identical(
+      drawn_crossings(@panels, @required),
+      if result is some(:crossing(particle)) { [particle.track] } else { [] },
+    )
+
     loop {
+      invariant drawn_crossings(@panels, @required).is_empty()
+
       // The earliest that a pulse could arrive from each of the three places.
       from_particle = @particles.next_time.map(time => time - @max_lead) else end_of_time
       from_noise = @noise.next_time else end_of_time
@@ -116,6 +139,12 @@ fn Source.send_noise(edit self) {
 
 // Sends the next particle's pulses, and returns it if it crosses all of the required panels.
 fn Source.send_particle(edit self) -> Particle? {
+  claim sky.draw_track.calls.size == 1
+  claim identical(
+    drawn_crossings(@panels, @required),
+    if result is some(particle) { [particle.track] } else { [] },
+  )
+
   (time, first_panel) = @particles.advance()
   track = try sky.draw_track(@panels, first_panel, time, edit @track_rng)
   is_crossing = @required.all(index => track.crosses(@panels[index]))
