@@ -1,7 +1,7 @@
 // Things that happen at random times, at a steady rate in each panel.
 
 import random { Rng }
-import ./setup { Picoseconds, second }
+import ./setup { Delay, Picoseconds, second }
 
 pub type Process {
   // Each panel's mean count in a second.
@@ -14,6 +14,7 @@ pub type Process {
   // The part of a picosecond that next_time leaves out. Dropping it would raise a high rate.
   fraction: F64 = 0.0,
 }
+  claim @next_time is not some(time) or time < @end
 
 // Starts a process that runs from time 0 until just before `end`.
 pub fn Process.new(take rates: List<F64>, end: Picoseconds, take rng: Rng) -> Process {
@@ -36,7 +37,7 @@ fn Process.schedule_after(edit self, time: Picoseconds) {
 
   // A gap that isn't an Int comes from a rate of zero, or nearly, and is longer than any run.
   @next_time = match gap.floor().to_int() {
-    some(whole) if whole < @end - time => time + whole
+    some(whole) if whole < @end - time => time + Delay(whole)
     else => none
   }
 }

@@ -6,6 +6,10 @@
 
 pub type Picoseconds = Int
 
+// A time that's worked out from floats is checked against this, so that no effect can come before
+// its cause.
+pub type Delay = Picoseconds where it >= 0
+
 // These aren't exported. C would get the small ones as 32-bit ints, whose multiples overflow.
 pub const nanosecond: Picoseconds = 1000
 pub const microsecond: Picoseconds = 1000 * nanosecond

@@ -2,7 +2,7 @@
 
 import math { tau }
 import random { Rng }
-import ./setup { Panel, Picoseconds }
+import ./setup { Delay, Panel, Picoseconds }
 
 // The particles are taken to move at the speed of light.
 const picoseconds_per_meter = 3335.641
@@ -32,7 +32,8 @@ pub fn Track.crosses(self, panel: Panel) -> Bool {
 // Returns when the particle reaches a panel that it crosses.
 pub fn Track.time_at(self, panel: Panel) -> Picoseconds {
   meters = (@z - panel.z) * (1.0 + @slope_x * @slope_x + @slope_y * @slope_y).sqrt()
-  flight = (meters * picoseconds_per_meter).round().to_int() else panic("a bench isn't that large")
+  flight: Delay =
+    (meters * picoseconds_per_meter).round().to_int() else panic("a bench isn't that large")
   @time + flight
 }
 

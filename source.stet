@@ -2,7 +2,7 @@
 
 import random { Rng }
 import ./poisson { Process, draw_wait }
-import ./setup { Panel, Picoseconds, Setup }
+import ./setup { Delay, Panel, Picoseconds, Setup, makes_sense }
 import ./sky { Track }
 
 // What made a pulse. A `crossing` is a particle that crossed all of the required panels, and holds
@@ -59,9 +59,20 @@ pub type Source {
   in_flight: Heap<Pulse> = Heap(),
   crossing_count: Size = 0,
 }
+  claim is_heap(@in_flight.items(), is_earlier)
+  claim @max_lead >= 0
+  claim every panel in @panels { panel.cable_delay >= 0 and 6 * panel.jitter <= @max_lead }
 
-// The setup has to have passed its check.
+// Nothing that's still to come can arrive before this time.
+pub spec fn Source.is_past(self, time: Int) -> Bool {
+  (@particles.next_time is not some(particle) or particle - @max_lead >= time)
+    and (@noise.next_time is not some(noise) or noise >= time)
+    and @in_flight.items().all(pulse => pulse.time >= time)
+}
+
 pub fn Source.new(setup: Setup) -> Source {
+  proved require makes_sense(setup)
+
   // Each job has its own generator, so a change to the noise, say, leaves the particles the same.
   rates = sky.crossing_rates(setup.panels, setup.flux)
   noise_rates = setup.panels.map(panel => panel.noise_rate)
@@ -84,6 +95,7 @@ fn without_pulse_width(panel: Panel) -> Panel { Panel { ..panel, pulse_width: 0 
 // The window, the dead time and the pulse widths don't change a seed's pulses, since they don't
 // change the source at all.
 pub proof fn electronics_leave_the_source_alone(a: Setup, b: Setup) {
+  require makes_sense(a) and makes_sense(b)
   require a.rule.required == b.rule.required and a.duration == b.duration and a.seed == b.seed
   require identical(a.flux, b.flux) and a.panels.size == b.panels.size
   require every index, panel in a.panels {
@@ -108,8 +120,23 @@ pub Source is Iterator {
       if result is some(:crossing(particle)) { [particle.track] } else { [] },
     )
 
+    // Pulses come in order of time.
+    claim every time: Int {
+      if (old self).is_past(time) {
+        @is_past(time) and (result is not some(:pulse(pulse)) or pulse.time >= time)
+      }
+    }
+
+    claim if result is some(:pulse(pulse)) { @is_past(pulse.time) }
+
+    // It doesn't end while there are particles to draw.
+    claim if result is none { @particles.next_time is none }
+
     loop {
       invariant drawn_crossings(@panels, @required).is_empty()
+      invariant every time: Int {
+        if (old self).is_past(time) { @is_past(time) }
+      }
 
       // The earliest that a pulse could arrive from each of the three places.
       from_particle = @particles.next_time.map(time => time - @max_lead) else end_of_time
@@ -132,6 +159,10 @@ pub Source is Iterator {
 fn is_earlier(a: Pulse, b: Pulse) -> Bool { a.time < b.time }
 
 fn Source.send_noise(edit self) {
+  claim every time: Int {
+    if (old self).is_past(time) { @is_past(time) }
+  }
+
   (time, panel) = @noise.advance()
   pulse = Pulse { time: time + @panels[panel].cable_delay, panel, origin: :noise }
   @in_flight.push(pulse, is_earlier)
@@ -139,6 +170,10 @@ fn Source.send_noise(edit self) {
 
 // Sends the next particle's pulses, and returns it if it crosses all of the required panels.
 fn Source.send_particle(edit self) -> Particle? {
+  claim every time: Int {
+    if (old self).is_past(time) { @is_past(time) }
+  }
+
   claim sky.draw_track.calls.size == 1
   claim identical(
     drawn_crossings(@panels, @required),
@@ -152,6 +187,11 @@ fn Source.send_particle(edit self) -> Particle? {
 
   var required_times = List<Picoseconds>()
   for index, panel in @panels {
+    invariant is_heap(@in_flight.items(), is_earlier)
+    invariant every earlier: Int {
+      if (old self).is_past(earlier) { @in_flight.items().all(pulse => pulse.time >= earlier) }
+    }
+
     arrival = draw_pulse_time(track, panel, edit @response_rng) else continue
     @in_flight.push(Pulse { time: arrival, panel: index, origin }, is_earlier)
     if is_crossing and @required.has(index) { required_times.push(arrival) }
@@ -182,10 +222,15 @@ fn draw_jitter(deviation: Picoseconds, edit rng: Rng) -> Picoseconds {
 
 // An afterpulse is only sent now, so that it can't come before its cause even with no delay.
 fn Source.deliver_pulse(edit self) -> Pulse {
+  claim (old @in_flight).peek() == result
+  claim every time: Int {
+    if (old self).is_past(time) { @is_past(time) and result.time >= time }
+  }
+
   pulse = @in_flight.pop(is_earlier) else panic("a pulse is on its way")
   panel = @panels[pulse.panel]
   if pulse.origin is not :afterpulse and @afterpulse_rng.chance(panel.afterpulse_chance) {
-    delay = rounded(draw_wait(F64(panel.afterpulse_delay), edit @afterpulse_rng))
+    delay: Delay = rounded(draw_wait(F64(panel.afterpulse_delay), edit @afterpulse_rng))
     @in_flight.push(Pulse { ..pulse, time: pulse.time + delay, origin: :afterpulse }, is_earlier)
   }
 
