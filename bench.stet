@@ -1,10 +1,12 @@
 // Wires the electronics together, and tells the ledger what they do with each particle's pulses.
 
-import ./coincidence { Coincidence, Trigger, meets_rule }
+import ./coincidence { Coincidence, Trigger, meets_rule, needs_last }
 import ./discriminator { Discriminator }
 import ./ledger { Ledger, Outcome }
 import ./recorder { Recorder, Truth }
-import ./report { Counts, PanelCounts, Report, adds_up, agree, is_truthful, outcomes_of }
+import ./report {
+  Counts, PanelCounts, Report, adds_up, agree, gives_credit, is_truthful, outcomes_of, tallies,
+}
 import ./setup { Setup }
 import ./source { Arrival, Pulse }
 
@@ -17,6 +19,9 @@ pub type Bench {
   claim every event in @recorder.events { meets_rule(event.firings, event.time, @coincidence.rule) }
   claim every event in @recorder.events {
     is_truthful(event.truth, event.firings, @coincidence.rule.required)
+  }
+  claim every event in @recorder.events {
+    gives_credit(event.truth, event.firings, @coincidence.rule.required)
   }
   claim agree(@recorder.events, @ledger.outcomes)
   claim @recorder.events.count(event => event.truth is :real(_))
@@ -58,6 +63,7 @@ fn Bench.receive_pulse(edit self, pulse: Pulse) {
 fn Bench.receive_trigger(edit self, trigger: Trigger, truth: Truth) {
   proved require meets_rule(trigger.firings, trigger.time, @coincidence.rule)
   proved require is_truthful(truth, trigger.firings, @coincidence.rule.required)
+  proved require gives_credit(truth, trigger.firings, @coincidence.rule.required)
 
   event = @recorder.offer(trigger, truth)
   if truth is :real(crossing) {
@@ -73,6 +79,9 @@ fn Bench.receive_trigger(edit self, trigger: Trigger, truth: Truth) {
 // Only the last firing's particle can have fired every panel, since any other would have made a
 // trigger already.
 fn truth_of(firings: [Pulse], required: [Int]) -> Truth {
+  claim is_truthful(result, firings, required)
+  claim if needs_last(firings, required) { gives_credit(result, firings, required) }
+
   last = firings.last() else panic("a trigger has a firing")
   :crossing(index) = last.origin else return :accident
   has_fired_all = required.all(panel => {
@@ -86,7 +95,7 @@ fn truth_of(firings: [Pulse], required: [Int]) -> Truth {
 pub fn Bench.finish(take self) -> Report {
   claim result.events == old @recorder.events
   claim agree(result.events, outcomes_of(result.crossings))
-  claim adds_up(result)
+  claim adds_up(result) and tallies(result)
   claim identical(result.crossings.map(crossing => crossing.track), old @ledger.tracks)
 
   crossings = @ledger.close()

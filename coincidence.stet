@@ -23,7 +23,7 @@ pub spec fn meets_rule(firings: [Pulse], time: Picoseconds, rule: Rule) -> Bool 
 pub type Coincidence {
   pub readonly rule: Rule,
   // The firings that are neither used nor too old.
-  waiting: Deque<Pulse> = Deque(),
+  pub readonly waiting: Deque<Pulse> = Deque(),
   // How many of those each panel has, so that a firing costs no more when many are waiting.
   counts: List<Int>,
 }
@@ -31,6 +31,19 @@ pub type Coincidence {
   claim every panel, count in @counts {
     count == @waiting.items().count(firing => firing.panel == panel)
   }
+  claim is_incomplete(@waiting.items(), @rule.required)
+
+// The firings can't have made a trigger yet.
+pub spec fn is_incomplete(firings: [Pulse], required: [Int]) -> Bool {
+  firings.is_empty() or any panel in required {
+    every firing in firings { firing.panel != panel }
+  }
+}
+
+// The last firing was needed, so the trigger came as early as it could.
+pub spec fn needs_last(firings: [Pulse], required: [Int]) -> Bool {
+  firings.is_empty() or is_incomplete(firings[..firings.size - 1], required)
+}
 
 spec fn is_in_order(firings: [Pulse]) -> Bool {
   every i in 0..firings.size {
@@ -61,6 +74,8 @@ pub fn Coincidence.add(edit self, firing: Pulse) -> Trigger? {
   claim if result is some(trigger) {
     trigger.time == firing.time and meets_rule(trigger.firings, trigger.time, @rule)
   }
+
+  claim if result is some(trigger) { needs_last(trigger.firings, @rule.required) }
 
   // No firing is made up, or forgotten before it's too old.
   claim match result {

@@ -3,7 +3,7 @@
 import ./bench { Bench }
 import ./coincidence { meets_rule }
 import ./recorder { are_apart }
-import ./report { Report, adds_up, agree, is_truthful, outcomes_of }
+import ./report { Report, adds_up, agree, gives_credit, is_truthful, outcomes_of, tallies }
 import ./setup { Setup, Problem, makes_sense }
 import ./source { Source, drawn_crossings, crosses_all }
 import ./sky { Track }
@@ -36,11 +36,18 @@ export fn run(setup: Setup) -> Report fails Problem {
   claim if succeeds { agree(result.events, outcomes_of(result.crossings)) }
 
   // Each crossing is counted once, as recorded or under one reason for a miss.
-  claim if succeeds { adds_up(result) }
+  claim if succeeds { adds_up(result) and tallies(result) }
 
   // Noise and other particles are never passed off as a crossing.
   claim if succeeds {
     every event in result.events { is_truthful(event.truth, event.firings, setup.rule.required) }
+  }
+
+  // Nor is a particle's own trigger passed off as an accident.
+  claim if succeeds {
+    every event in result.events {
+      gives_credit(event.truth, event.firings, setup.rule.required)
+    }
   }
 
   setup.check()

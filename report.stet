@@ -52,6 +52,27 @@ pub spec fn adds_up(report: Report) -> Bool {
   real + misses == report.crossings.size and real + accidents == report.events.size
 }
 
+// Each count is of the events or the crossings that its name says.
+pub spec fn tallies(report: Report) -> Bool {
+  Counts { real, accidents, missed, .. } = report.counts
+  real == report.events.count(event => event.truth is :real(_))
+    and accidents == report.events.count(event => event.truth is :accident)
+    and every reason: Miss {
+      count_for(missed, reason)
+        == report.crossings.count(crossing => crossing.outcome == :missed(reason))
+    }
+}
+
+spec fn count_for(missed: MissCounts, reason: Miss) -> Int {
+  match reason {
+    :no_pulse => missed.no_pulse
+    :out_of_window => missed.out_of_window
+    :piled_up => missed.piled_up
+    :preempted => missed.preempted
+    :recorder_busy => missed.recorder_busy
+  }
+}
+
 // The real events and the recorded crossings pair off.
 pub spec fn agree(events: [Event], outcomes: [Outcome?]) -> Bool {
   (every index, event in events {
@@ -76,6 +97,15 @@ pub spec fn is_truthful(truth: Truth, firings: [Pulse], required: [Int]) -> Bool
   every panel in required {
     any firing in firings {
       firing.panel == panel and firing.origin == :crossing(crossing)
+    }
+  }
+}
+
+// If one of the firings' particles fired every required panel, they're called real, and its own.
+pub spec fn gives_credit(truth: Truth, firings: [Pulse], required: [Int]) -> Bool {
+  every firing in firings {
+    if firing.origin is :crossing(crossing) and is_truthful(:real(crossing), firings, required) {
+      truth == :real(crossing)
     }
   }
 }
