@@ -2,12 +2,13 @@
 
 import ./coincidence { Coincidence, Trigger, meets_rule, needs_last }
 import ./discriminator { Discriminator }
+import ./expected { Due, after_offer, triggers_in }
 import ./ledger { Ledger, Outcome }
 import ./recorder { Recorder, Truth }
 import ./report {
   Counts, PanelCounts, Report, adds_up, agree, gives_credit, is_truthful, outcomes_of, tallies,
 }
-import ./setup { Setup }
+import ./setup { Panel, Setup }
 import ./source { Arrival, Pulse }
 
 pub type Bench {
@@ -15,6 +16,9 @@ pub type Bench {
   pub readonly coincidence: Coincidence,
   pub readonly recorder: Recorder,
   pub readonly ledger: Ledger,
+  pub readonly setup: ProofOnly<Setup>,
+  // Every pulse that it has received.
+  pub readonly pulses: ProofOnly<List<Pulse>> = proof_only([]),
 }
   claim every event in @recorder.events { meets_rule(event.firings, event.time, @coincidence.rule) }
   claim every event in @recorder.events {
@@ -27,13 +31,38 @@ pub type Bench {
   claim @recorder.events.count(event => event.truth is :real(_))
     == @ledger.outcomes.count(outcome => outcome is some(:recorded(_)))
 
+// Each part is in the state that the pulses so far should have left it in. This isn't a claim on
+// the type, since it's false while a pulse is on its way from one part to the next.
+pub spec fn Bench.is_up_to_date(self) -> Bool {
+  firings = expected.required_firings(@pulses, @setup)
+  triggers = expected.triggers_of(firings, @setup.rule)
+  @coincidence.rule == @setup.rule
+    and @recorder.dead_time == @setup.dead_time
+    and are_up_to_date(@discriminators, @pulses, @setup.panels)
+    and @coincidence.waiting.items() == expected.unused(firings, @setup.rule)
+    and expected.records_all(
+      @recorder.events, @recorder.ignored_triggers, triggers, @setup.dead_time,
+    )
+}
+
+spec fn are_up_to_date(discriminators: [Discriminator], pulses: [Pulse], panels: [Panel]) -> Bool {
+  firings = expected.firings_of(pulses, panels)
+  discriminators.size == panels.size and every index, discriminator in discriminators {
+    discriminator.has_seen(pulses, index, panels[index].pulse_width)
+      and discriminator.firing_count == firings.count(firing => firing.panel == index)
+  }
+}
+
 // The setup has to have passed its check.
 pub fn Bench.new(setup: Setup) -> Bench {
+  claim result.is_up_to_date()
+
   Bench {
     discriminators: setup.panels.map(panel => Discriminator.new(panel.pulse_width)),
     coincidence: Coincidence.new(setup.rule, setup.panels.size),
     recorder: Recorder.new(setup.dead_time, setup.rule.window),
     ledger: Ledger.new(),
+    setup: proof_only(setup),
   }
 }
 
@@ -43,6 +72,13 @@ pub fn Bench.receive(edit self, arrival: Arrival) {
     old @ledger.tracks + if arrival is :crossing(particle) { [particle.track] } else { [] },
   )
 
+  claim identical(@setup, old @setup)
+  claim @pulses == old @pulses + if arrival is :pulse(pulse) { [pulse] } else { [] }
+  claim if (old self).is_up_to_date()
+      and (arrival is not :pulse(pulse) or (old @pulses).all(each => each.time <= pulse.time)) {
+    @is_up_to_date()
+  }
+
   match arrival {
     :crossing(particle) => @ledger.open(particle, @coincidence.rule.window)
     :pulse(pulse) => @receive_pulse(pulse)
@@ -50,7 +86,27 @@ pub fn Bench.receive(edit self, arrival: Arrival) {
 }
 
 fn Bench.receive_pulse(edit self, pulse: Pulse) {
+  claim @pulses == old @pulses + [pulse]
+  claim if (old self).is_up_to_date() and (old @pulses).all(each => each.time <= pulse.time) {
+    @is_up_to_date()
+  }
+
+  spec was_ready = @is_up_to_date() and @pulses.all(each => each.time <= pulse.time)
+  spec earlier = @pulses
+  spec firings = expected.required_firings(@pulses, @setup)
+  @pulses = proof_only(@pulses + [pulse])
   fires = @discriminators[pulse.panel].fires_at(pulse.time)
+  prove if was_ready {
+    expected.firings_of(@pulses, @setup.panels)
+      == expected.firings_of(earlier, @setup.panels) + if fires { [pulse] } else { [] }
+  }
+
+  prove if was_ready { are_up_to_date(@discriminators, @pulses, @setup.panels) }
+  prove if was_ready {
+    expected.required_firings(@pulses, @setup)
+      == firings + if fires and @setup.rule.required.has(pulse.panel) { [pulse] } else { [] }
+  }
+
   if not @coincidence.rule.required.has(pulse.panel) {
     if fires { @recorder.read_out(pulse) }
   } else if not fires {
@@ -64,6 +120,13 @@ fn Bench.receive_trigger(edit self, trigger: Trigger, truth: Truth) {
   proved require meets_rule(trigger.firings, trigger.time, @coincidence.rule)
   proved require is_truthful(truth, trigger.firings, @coincidence.rule.required)
   proved require gives_credit(truth, trigger.firings, @coincidence.rule.required)
+
+  spec due = Due { time: trigger.time, firings: trigger.firings }
+
+  claim triggers_in(@recorder.events)
+    == after_offer(triggers_in(old @recorder.events), due, @recorder.dead_time)
+  claim @recorder.events.size + @recorder.ignored_triggers
+    == old @recorder.events.size + old @recorder.ignored_triggers + 1
 
   event = @recorder.offer(trigger, truth)
   if truth is :real(crossing) {
@@ -94,6 +157,11 @@ fn truth_of(firings: [Pulse], required: [Int]) -> Truth {
 // Call this once every pulse has arrived.
 pub fn Bench.finish(take self) -> Report {
   claim result.events == old @recorder.events
+  claim result.counts.ignored_triggers == old @recorder.ignored_triggers
+  claim if (old self).is_up_to_date() {
+    expected.has_singles(result.panels, old @pulses, old @setup.panels)
+  }
+
   claim agree(result.events, outcomes_of(result.crossings))
   claim adds_up(result) and tallies(result)
   claim identical(result.crossings.map(crossing => crossing.track), old @ledger.tracks)

@@ -51,9 +51,9 @@ spec fn is_in_order(firings: [Pulse]) -> Bool {
   }
 }
 
-spec fn keeps_window(kept: [Pulse], firings: [Pulse], earliest: Int) -> Bool {
-  kept.all(firing => firing.time >= earliest and firings.has(firing))
-    and firings.all(firing => firing.time < earliest or kept.has(firing))
+// The new firing, after those of the others that are in its window.
+pub spec fn joined(waiting: [Pulse], firing: Pulse, rule: Rule) -> [Pulse] {
+  (waiting + [firing]).filter(each => each.time >= firing.time - rule.window)
 }
 
 pub fn Coincidence.new(take rule: Rule, panel_count: Size) -> Coincidence {
@@ -66,6 +66,7 @@ pub fn Coincidence.add(edit self, firing: Pulse) -> Trigger? {
 
   spec candidates = old @waiting.items() + [firing]
   spec earliest = firing.time - old @rule.window
+  spec kept = joined(old @waiting.items(), firing, old @rule)
 
   claim @rule == old @rule
 
@@ -77,19 +78,25 @@ pub fn Coincidence.add(edit self, firing: Pulse) -> Trigger? {
 
   claim if result is some(trigger) { needs_last(trigger.firings, @rule.required) }
 
-  // No firing is made up, or forgotten before it's too old.
+  // No firing is made up, repeated, or forgotten before it's too old.
   claim match result {
-    some(trigger) => keeps_window(trigger.firings, candidates, earliest) and @waiting.is_empty()
-    none => keeps_window(@waiting.items(), candidates, earliest)
+    some(trigger) => trigger.firings == kept and @waiting.is_empty()
+    none => @waiting.items() == kept
   }
 
   @waiting.push_back(firing)
   @counts[firing.panel] += 1
   while @waiting.first() is some(oldest) and oldest.time < firing.time - @rule.window {
+    invariant @waiting.items().filter(each => each.time >= earliest)
+      == candidates.filter(each => each.time >= earliest)
+
     @counts[oldest.panel] -= 1
     @waiting.pop_front()
   }
 
+  prove @waiting.items() == kept
+  prove meets_rule(kept, firing.time, @rule) == meets_rule(candidates, firing.time, @rule)
+  prove every each in kept { earliest <= each.time <= firing.time }
   if @rule.required.any(panel => @counts[panel] == 0) { return none }
 
   @counts.fill(0)

@@ -2,11 +2,12 @@
 
 import ./bench { Bench }
 import ./coincidence { meets_rule }
+import ./expected { has_singles, records_all, required_firings, triggers_of }
 import ./recorder { are_apart }
 import ./report { Report, adds_up, agree, gives_credit, is_truthful, outcomes_of, tallies }
 import ./setup { Setup, Problem, makes_sense }
-import ./source { Source, drawn_crossings, crosses_all }
 import ./sky { Track }
+import ./source { Source, crosses_all, delivered_pulses, drawn_crossings }
 
 // Runs the bench for the setup's duration, and then until the last pulse has arrived.
 export fn run(setup: Setup) -> Report fails Problem {
@@ -21,6 +22,15 @@ export fn run(setup: Setup) -> Report fails Problem {
   // An event is recorded only when the recorder is free.
   claim if succeeds { are_apart(result.events, setup.dead_time) }
 
+  // No trigger is lost or made up. Each is an event, unless it comes in an event's dead time.
+  claim if succeeds {
+    triggers = triggers_of(required_firings(delivered_pulses(), setup), setup.rule)
+    records_all(result.events, result.counts.ignored_triggers, triggers, setup.dead_time)
+  }
+
+  // Each panel's singles count all of its pulses, and those of them that fired it.
+  claim if succeeds { has_singles(result.panels, delivered_pulses(), setup.panels) }
+
   // Every particle that crosses the required panels is listed, once, and no other is.
   claim if succeeds {
     identical(
@@ -29,7 +39,8 @@ export fn run(setup: Setup) -> Report fails Problem {
     )
   }
 
-  // It doesn't stop while the source has more to give.
+  // The tracks and pulses above come from one source, which has this setup and is read to its end.
+  claim if succeeds { Source.new.calls.size == 1 and Source.new(setup) called }
   claim if succeeds { last Source.next returned none }
 
   // A real event and its particle name each other, so neither is counted twice.
@@ -63,6 +74,9 @@ export fn run(setup: Setup) -> Report fails Problem {
   for arrival in source {
     invariant identical(_rest.panels, panels) and _rest.required == setup.rule.required
     invariant identical(bench.ledger.tracks, drawn_crossings(panels, setup.rule.required))
+    invariant identical(bench.setup, setup) and bench.pulses == delivered_pulses()
+    invariant every pulse in bench.pulses { _rest.is_past(pulse.time) }
+    invariant bench.is_up_to_date()
 
     bench.receive(arrival)
   }

@@ -44,6 +44,7 @@ pub fn Recorder.offer(edit self, take trigger: Trigger, truth: Truth) -> Size? {
   // A trigger is ignored exactly when it comes before some event's dead time is over.
   claim (result is none) == (old @events).any(event => trigger.time < event.time + @dead_time)
   claim if result is none { @events == old @events }
+  claim @ignored_triggers == old @ignored_triggers + if result is none { 1 } else { 0 }
   claim if result is some(index) {
     index == old @events.size
       and @events.size == index + 1

@@ -42,6 +42,15 @@ pub spec fn crosses_all(track: Track, panels: [Panel], required: [Int]) -> Bool 
   every index in required { panels.get(index) is some(panel) and track.crosses(panel) }
 }
 
+// The pulses that a source has given so far, in order.
+pub spec fn delivered_pulses() -> [Pulse] {
+  Source.next.calls.flat_map(call => if call.result is some(some(:pulse(pulse))) {
+    [pulse]
+  } else {
+    []
+  })
+}
+
 // Jitter is cut off at this many standard deviations, so that a pulse can only be so early.
 const max_deviations = 6
 

@@ -1,0 +1,66 @@
+// What the electronics should make of a whole run's pulses. Only claims use these definitions, so
+// each may look back over the whole run.
+
+import ./coincidence { joined, meets_rule }
+import ./recorder { Event }
+import ./report { PanelCounts }
+import ./setup { Panel, Rule, Setup }
+import ./source { Pulse }
+
+// A trigger that's due, with the firings that it uses.
+pub spec data Due { time: Int, firings: List<Pulse> }
+
+// A pulse fires its panel unless an earlier one is still going there.
+pub spec fn firings_of(pulses: [Pulse], panels: [Panel]) -> [Pulse] {
+  pulse = pulses.last() else return []
+  earlier = pulses[..pulses.size - 1]
+  width = panels.get(pulse.panel)?.pulse_width else 0
+  overlaps = earlier.any(other => other.panel == pulse.panel and pulse.time < other.time + width)
+  firings_of(earlier, panels) + if overlaps { [] } else { [pulse] }
+}
+
+pub spec fn has_singles(singles: [PanelCounts], pulses: [Pulse], panels: [Panel]) -> Bool {
+  singles.size == panels.size and every index, counts in singles {
+    counts.pulses == pulses.count(pulse => pulse.panel == index)
+      and counts.firings == firings_of(pulses, panels).count(firing => firing.panel == index)
+  }
+}
+
+pub spec fn required_firings(pulses: [Pulse], setup: Setup) -> [Pulse] {
+  firings_of(pulses, setup.panels).filter(firing => setup.rule.required.has(firing.panel))
+}
+
+// The firings in the last one's window that no trigger has used, once that one has had its turn.
+pub spec fn unused(firings: [Pulse], rule: Rule) -> [Pulse] {
+  firing = firings.last() else return []
+  candidates = joined(unused(firings[..firings.size - 1], rule), firing, rule)
+  if meets_rule(candidates, firing.time, rule) { [] } else { candidates }
+}
+
+// A trigger is due whenever a firing and the unused ones before it meet the rule.
+pub spec fn triggers_of(firings: [Pulse], rule: Rule) -> [Due] {
+  firing = firings.last() else return []
+  earlier = firings[..firings.size - 1]
+  candidates = joined(unused(earlier, rule), firing, rule)
+  due = Due { time: firing.time, firings: candidates }
+  triggers_of(earlier, rule) + if meets_rule(candidates, firing.time, rule) { [due] } else { [] }
+}
+
+// A trigger is recorded unless it comes in the dead time of one that was.
+pub spec fn after_offer(kept: [Due], trigger: Due, dead_time: Int) -> [Due] {
+  kept + if kept.any(event => trigger.time < event.time + dead_time) { [] } else { [trigger] }
+}
+
+pub spec fn recorded(triggers: [Due], dead_time: Int) -> [Due] {
+  trigger = triggers.last() else return []
+  after_offer(recorded(triggers[..triggers.size - 1], dead_time), trigger, dead_time)
+}
+
+pub spec fn triggers_in(events: [Event]) -> [Due] {
+  events.map(event => Due { time: event.time, firings: event.firings })
+}
+
+// The events are the triggers that found the recorder free, and the rest are counted as ignored.
+pub spec fn records_all(events: [Event], ignored: Int, triggers: [Due], dead_time: Int) -> Bool {
+  triggers_in(events) == recorded(triggers, dead_time) and events.size + ignored == triggers.size
+}
