@@ -45,7 +45,7 @@ pub spec fn needs_last(firings: [Pulse], required: [Int]) -> Bool {
   firings.is_empty() or is_incomplete(firings[..firings.size - 1], required)
 }
 
-spec fn is_in_order(firings: [Pulse]) -> Bool {
+pub spec fn is_in_order(firings: [Pulse]) -> Bool {
   every i in 0..firings.size {
     every j in i..firings.size { firings[i].time <= firings[j].time }
   }

@@ -1,8 +1,8 @@
 // Sends simulated cosmic particles through stacked detector panels.
 
 import ./bench { Bench }
-import ./coincidence { meets_rule }
-import ./expected { has_singles, records_all, required_firings, triggers_of }
+import ./coincidence { is_in_order, meets_rule }
+import ./expected { has_singles, misses_nothing, records_all, required_firings, triggers_of }
 import ./recorder { are_apart }
 import ./report { Report, adds_up, agree, gives_credit, is_truthful, outcomes_of, tallies }
 import ./setup { Setup, Problem, makes_sense }
@@ -28,6 +28,12 @@ export fn run(setup: Setup) -> Report fails Problem {
     records_all(result.events, result.counts.ignored_triggers, triggers, setup.dead_time)
   }
 
+  // No coincidence goes by without an event, at most a window and a dead time before it.
+  claim if succeeds {
+    firings = required_firings(delivered_pulses(), setup)
+    misses_nothing(result.events, firings, setup.rule, setup.dead_time)
+  }
+
   // Each panel's singles count all of its pulses, and those of them that fired it.
   claim if succeeds { has_singles(result.panels, delivered_pulses(), setup.panels) }
 
@@ -41,7 +47,9 @@ export fn run(setup: Setup) -> Report fails Problem {
 
   // The tracks and pulses above come from one source, which has this setup and is read to its end.
   claim if succeeds { Source.new.calls.size == 1 and Source.new(setup) called }
-  claim if succeeds { last Source.next returned none }
+  claim if succeeds {
+    last Source.next returned none and is_in_order(delivered_pulses())
+  }
 
   // A real event and its particle name each other, so neither is counted twice.
   claim if succeeds { agree(result.events, outcomes_of(result.crossings)) }
@@ -76,10 +84,11 @@ export fn run(setup: Setup) -> Report fails Problem {
     invariant identical(bench.ledger.tracks, drawn_crossings(panels, setup.rule.required))
     invariant identical(bench.setup, setup) and bench.pulses == delivered_pulses()
     invariant every pulse in bench.pulses { _rest.is_past(pulse.time) }
-    invariant bench.is_up_to_date()
+    invariant is_in_order(bench.pulses) and bench.is_up_to_date()
 
     bench.receive(arrival)
   }
 
+  proof expected.nothing_is_missed(bench.recorder.events, bench.pulses, setup)
   bench.finish()
 }

@@ -1,7 +1,9 @@
 // What the electronics should make of a whole run's pulses. Only claims use these definitions, so
 // each may look back over the whole run.
 
-import ./coincidence { joined, meets_rule }
+part proofs/expected
+
+import ./coincidence { is_in_order, joined, meets_rule }
 import ./recorder { Event }
 import ./report { PanelCounts }
 import ./setup { Panel, Rule, Setup }
@@ -63,4 +65,17 @@ pub spec fn triggers_in(events: [Event]) -> [Due] {
 // The events are the triggers that found the recorder free, and the rest are counted as ignored.
 pub spec fn records_all(events: [Event], ignored: Int, triggers: [Due], dead_time: Int) -> Bool {
   triggers_in(events) == recorded(triggers, dead_time) and events.size + ignored == triggers.size
+}
+
+// The harm that the definitions above mustn't allow, said without them. Whenever all of the
+// required panels have fired within a window, an event accounts for it. That event may be up to a
+// window earlier, if it used some of those firings, and a dead time before that.
+pub spec fn misses_nothing(events: [Event], firings: [Pulse], rule: Rule, dead_time: Int) -> Bool {
+  every index, firing in firings {
+    if meets_rule(firings[..index + 1], firing.time, rule) {
+      any event in events {
+        firing.time - rule.window - dead_time <= event.time <= firing.time
+      }
+    }
+  }
 }
