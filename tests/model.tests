@@ -2,8 +2,10 @@
 // with the library.
 
 import ../bench { Bench }
+import ../cosmic { run }
 import ../ledger { Miss, Outcome }
 import ../recorder { Event, Truth }
+import ../report { Report }
 import ../setup { Panel, Rule, Setup }
 import ../sky { Track }
 import ../source { Arrival, Origin, Particle, Pulse, Source }
@@ -86,14 +88,8 @@ fn model(setup: Setup, particle_count: Size, pulses: [Pulse]) -> (List<Event>, L
   (events, outcomes, triggers.size - events.size)
 }
 
-fn expect_agreement(setup: Setup, arrivals: [Arrival]) -> List<Outcome> {
-  var bench = Bench.new(setup), pulses = List<Pulse>()
-  for arrival in arrivals {
-    bench.receive(arrival)
-    if arrival is :pulse(pulse) { pulses.push(pulse) }
-  }
-
-  report = bench.finish()
+fn expect_agreement(report: Report, setup: Setup, arrivals: [Arrival]) -> List<Outcome> {
+  pulses = arrivals.filter_map(arrival => if arrival is :pulse(pulse) { pulse } else { none })
   (events, outcomes, ignored_triggers) = model(setup, arrivals.size - pulses.size, pulses)
   expect report.events == events
   expect report.crossings.map(crossing => crossing.outcome) == outcomes
@@ -141,7 +137,10 @@ test "the bench agrees with the model on any pulses" (
   panels = widths.map(pulse_width => Panel { width: 1.0, length: 1.0, pulse_width })
   for required in rules {
     setup = Setup { panels, rule: Rule { required, window }, dead_time, duration: 0 }
-    _ = expect_agreement(setup, arrivals_of(causes, required))
+    arrivals = arrivals_of(causes, required)
+    var bench = Bench.new(setup)
+    for arrival in arrivals { bench.receive(arrival) }
+    _ = expect_agreement(bench.finish(), setup, arrivals)
   }
 }
 
@@ -166,7 +165,44 @@ test "the bench agrees with the model in a crowded run" {
     seed: each(1, 2, 3),
   }
 
-  outcomes = expect_agreement(setup, Source.new(setup).list())
+  outcomes = expect_agreement(run(setup), setup, Source.new(setup).list())
   expect outcomes.any(outcome => outcome is :recorded(_))
   expect Miss.all.all(reason => outcomes.has(:missed(reason)))
+}
+
+// Its times are a few picoseconds, so that real pulses tie and land on the ends of windows too.
+fn fast_panel(ticks: [Tick; 6]) -> Panel {
+  Panel {
+    x: 0.1 * F64(ticks[0]),
+    z: 0.0003 * F64(ticks[1]),
+    width: 10.0,
+    length: 10.0,
+    efficiency: 0.9,
+    noise_rate: 1e9,
+    cable_delay: ticks[2],
+    jitter: ticks[3] / 2,
+    pulse_width: ticks[4],
+    afterpulse_chance: 0.2,
+    afterpulse_delay: ticks[5],
+  }
+}
+
+test "a whole run of four panels agrees with the model, under any rule" (
+  ticks: [[Tick; 6]; 4],
+  is_required: [Bool; 4],
+  window: Tick,
+  dead_time: Tick,
+  seed: u64,
+) {
+  chosen = [2, 0, 3, 1].filter(panel => is_required[panel])
+  setup = Setup {
+    panels: ticks.map(fast_panel),
+    rule: Rule { required: if chosen.is_empty() { [0, 1, 2, 3] } else { chosen }, window },
+    dead_time: 3 * dead_time,
+    flux: 1e9,
+    duration: 300,
+    seed,
+  }
+
+  _ = expect_agreement(run(setup), setup, Source.new(setup).list())
 }
