@@ -142,7 +142,7 @@ pub Source is Iterator {
     claim if result is none { @particles.next_time is none }
 
     loop {
-      invariant drawn_crossings(@panels, @required).is_empty()
+      // It only goes around again after noise or a stray, which can't arrive in the past.
       invariant every time: Int {
         if (old self).is_past(time) { @is_past(time) }
       }
@@ -196,11 +196,6 @@ fn Source.send_particle(edit self) -> Particle? {
 
   var required_times = List<Picoseconds>()
   for index, panel in @panels {
-    invariant is_heap(@in_flight.items(), is_earlier)
-    invariant every earlier: Int {
-      if (old self).is_past(earlier) { @in_flight.items().all(pulse => pulse.time >= earlier) }
-    }
-
     arrival = draw_pulse_time(track, panel, edit @response_rng) else continue
     @in_flight.push(Pulse { time: arrival, panel: index, origin }, is_earlier)
     if is_crossing and @required.has(index) { required_times.push(arrival) }

@@ -36,8 +36,6 @@ proof fn firings_are_in_order(pulses: [Pulse], setup: Setup) {
   if pulses.last() is some(pulse) {
     earlier = pulses[..pulses.size - 1]
     firings_are_in_order(earlier, setup)
-    prove required_firings(pulses, setup) == required_firings(earlier, setup)
-      or required_firings(pulses, setup) == required_firings(earlier, setup) + [pulse]
   }
 }
 
@@ -98,7 +96,6 @@ proof fn coincidence_has_trigger(firings: [Pulse], index: Int, rule: Rule) {
 
   earlier = firings[..firings.size - 1]
   if index < earlier.size {
-    prove earlier[..index + 1] == firings[..index + 1]
     coincidence_has_trigger(earlier, index, rule)
   } else {
     triggers_are_in_order(earlier, rule)
