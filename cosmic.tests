@@ -106,6 +106,19 @@ test "a cable that's longer than the window loses every particle" {
   expect wider.counts.real == report.crossings.size
 }
 
+test "a panel outside the rule reads its true efficiency, if its cable fits in the window" {
+  window = each(50 * nanosecond, millisecond)
+  excess = each(0, 1)
+  new_panel = Panel { ..square, efficiency: 0.7, cable_delay: window + excess }
+  report =
+    run(Setup { ..pair, panels: [square, square, new_panel], rule: Rule { ..pair.rule, window } })
+  seen = report.events.count(event => {
+    event.other_firings.any(firing => firing.origin == event.firings[0].origin)
+  })
+
+  expect if excess == 0 { is_about(seen, 7000.0) } else { seen == 0 }
+}
+
 test "a seed repeats its run" {
   panel = Panel { ..square, noise_rate: 50.0, jitter: 20_000, afterpulse_chance: 0.1 }
   setup = Setup { ..pair, panels: [panel, panel], duration: second, seed: 7 }
