@@ -67,19 +67,38 @@ Panels are thin, level rectangles. Particles come one at a time, in straight lin
 Times are whole picoseconds, so a run can last up to 100 days, and a delay or a window up to an hour. One core handles about ten million pulses a second, so a day of the caller's bench takes 20 seconds. A run keeps its results, at about 300 bytes an event, and otherwise only the pulses that are in a cable or a window. `Run` takes a memory limit as its second argument.
 
 ## What's proved
-For every run that returns:
+A setup is refused if it's outside the limits, and for no other reason. The rest holds for every run that returns.
+
+**Events**
 - Each event holds a firing of every required panel, within the window that ends at the event's time.
 - No two events are closer than the dead time.
-- The count of real events and the counts of misses add up to the number of listed crossings. The counts of real events and accidents add up to the number of events.
-- An event is called real only if it holds one particle's firings in every required panel.
-- Real events and recorded crossings pair off. This rests on two checks that are made in every run, and would stop it with an exception: that a particle which makes a trigger hasn't been counted already, and that none is left uncounted.
+- No trigger is lost or made up. Given the run's pulses, the events' times and firings, the count of ignored triggers and each panel's singles are exactly those that [expected.stet](expected.stet) defines. That covers pulses that overlap, the window and the dead time.
+- Whenever the required panels have all fired within a window, there's an event then, or at most a window and a dead time earlier.
+- An event is called real exactly when it holds one crossing's firings in every required panel.
 
-Two parts are also proved not to lose anything. The coincidence unit triggers whenever its unused firings meet the rule, and the recorder ignores a trigger only when it's busy.
+**Particles**
+- The listed crossings are exactly the tracks drawn from the sky that cross all of the required panels, once each and in order.
+- Each count of real events, accidents or misses matches its list. The real events and the misses add up to the number of crossings, and the real events and the accidents to the number of events.
+- Real events and recorded crossings pair off.
+
+**Pulses**
+- They reach the electronics in order of time, and jitter is never over six standard deviations.
+- Two setups that differ only in the window, the dead time or the pulse widths start with identical sources of pulses, so a seed gives them the same pulses.
+
+The proofs start from the tracks and pulses that were drawn. They don't say that those are the right ones, and they take the library's own word for whether a track crosses a panel and for what made a pulse. Nor do they say that a run returns.
+
+## What's checked in every run
+Some of the proofs rest on these checks. One that failed would stop the run with an exception.
+- A particle that makes a trigger hasn't been counted already, and none is left uncounted. So "counted exactly once" is partly checked and partly proved.
+- No flight time, wait for an afterpulse, or gap between random times is negative. The order of the pulses rests on this.
 
 ## What's only tested
-- That every crossing particle gets on the list, that the tracks and pulses have the right statistics, and that the rates match the formulas for a telescope, accidents, pile-up and dead time.
-- That each pulse gets to the right part, that overlapping pulses merge, that each miss has the right reason, that no real event is called an accident, and that the other panels are read out. These are compared with a slow model.
-- That each reason's count matches the list of crossings.
-- That a seed repeats its run, that good setups run and bad ones are refused, and the C++ interface.
+- That tracks come at the right rate, places and angles, and whether a track crosses a panel.
+- That each particle, noise pulse and afterpulse sends the right pulses, with the right chances, delays and labels, and that they all arrive.
+- That the rates match the formulas for telescopes and accidents, with two panels and with more, and for pile-up and dead time.
+- That each miss has the right reason, and that the other panels are read out. These are compared with a slow model.
+- That a seed repeats its run, that another seed changes every random part, and that a seed's tracks don't depend on how the panels respond.
+- That a setup within the limits runs to its end, and that a refusal names the right setting.
+- The C++ interface and the caller. A run through cosmic.hpp is compared with one through the C interface, on a bench where every setting matters.
 
 None of it has been compared with a real bench.
