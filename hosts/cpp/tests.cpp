@@ -226,6 +226,16 @@ void only_the_results_take_memory() {
   EXPECT(fits_in_a_megabyte({.panels = {noisy, noisy, noisy}, .rule = {{0, 1}, 50ns}, .flux = 0, .duration = 1h}));
 }
 
+// In C++20 the Run is destroyed before the loop begins. So this has to work, or else not compile.
+template <class Run>
+void a_loop_over_an_unnamed_run_is_safe() {
+  if constexpr (requires { Run(crowded_bench(0)).events(); }) {
+    std::int64_t real = 0;
+    for (const cosmic_Event &event : Run(crowded_bench(0)).events()) real += event.truth.kind == cosmic_Truth_real;
+    EXPECT(real == Run(crowded_bench(0)).counts().real);
+  }
+}
+
 void threads_get_the_same_runs() {
   std::vector<std::future<cosmic::Run>> runs;
   for (int i = 0; i < 4; i++) runs.push_back(std::async(std::launch::async, [] { return cosmic::Run(crowded_bench(3)); }));
@@ -239,6 +249,7 @@ void threads_get_the_same_runs() {
 }  // namespace
 
 int main() {
+  a_loop_over_an_unnamed_run_is_safe<cosmic::Run>();
   events_follow_the_rule();
   each_crossing_is_counted_once();
   a_square_centimeter_sees_one_particle_a_minute();
