@@ -4,6 +4,7 @@
 #include <cstdio>
 #include <cstdlib>
 #include <future>
+#include <type_traits>
 #include <utility>
 
 #include "cosmic.hpp"
@@ -225,6 +226,14 @@ void only_the_results_take_memory() {
   const cosmic::Panel noisy = {.width = 1, .length = 1, .noise_rate = 1000};
   EXPECT(fits_in_a_megabyte({.panels = {noisy, noisy, noisy}, .rule = {{0, 1}, 50ns}, .flux = 0, .duration = 1h}));
 }
+
+template <class Run>
+concept lends_memory = requires { std::declval<Run>().events(); } || requires { std::declval<Run>().crossings(); } ||
+                       requires { std::declval<Run>().panels(); } ||
+                       std::is_reference_v<decltype(std::declval<Run>().counts())>;
+
+// A temporary is gone before a loop over its results begins, so it mustn't lend any of them.
+static_assert(lends_memory<const cosmic::Run &> && !lends_memory<cosmic::Run> && !lends_memory<const cosmic::Run>);
 
 // In C++20 the Run is destroyed before the loop begins. So this has to work, or else not compile.
 template <class Run>
