@@ -78,10 +78,15 @@ class Run {
     report_ = result.ok;
   }
 
-  std::span<const cosmic_Event> events() const { return {report_.events.data, report_.events.size}; }
-  std::span<const cosmic_Crossing> crossings() const { return {report_.crossings.data, report_.crossings.size}; }
-  std::span<const cosmic_PanelCounts> panels() const { return {report_.panels.data, report_.panels.size}; }
-  const cosmic_Counts &counts() const { return report_.counts; }
+  std::span<const cosmic_Event> events() const & { return {report_.events.data, report_.events.size}; }
+  std::span<const cosmic_Crossing> crossings() const & { return {report_.crossings.data, report_.crossings.size}; }
+  std::span<const cosmic_PanelCounts> panels() const & { return {report_.panels.data, report_.panels.size}; }
+  cosmic_Counts counts() const { return report_.counts; }
+
+  // A temporary would be gone before a loop over its span began, so give the Run a name first.
+  void events() const && = delete;
+  void crossings() const && = delete;
+  void panels() const && = delete;
 
  private:
   // A time that's negative, too large or not a number becomes -1, which the library refuses by name.

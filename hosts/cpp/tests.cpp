@@ -235,30 +235,20 @@ concept lends_memory = requires { std::declval<Run>().events(); } || requires { 
 // A temporary is gone before a loop over its results begins, so it mustn't lend any of them.
 static_assert(lends_memory<const cosmic::Run &> && !lends_memory<cosmic::Run> && !lends_memory<const cosmic::Run>);
 
-// In C++20 the Run is destroyed before the loop begins. So this has to work, or else not compile.
-template <class Run>
-void a_loop_over_an_unnamed_run_is_safe() {
-  if constexpr (requires { Run(crowded_bench(0)).events(); }) {
-    std::int64_t real = 0;
-    for (const cosmic_Event &event : Run(crowded_bench(0)).events()) real += event.truth.kind == cosmic_Truth_real;
-    EXPECT(real == Run(crowded_bench(0)).counts().real);
-  }
-}
-
 void threads_get_the_same_runs() {
   std::vector<std::future<cosmic::Run>> runs;
   for (int i = 0; i < 4; i++) runs.push_back(std::async(std::launch::async, [] { return cosmic::Run(crowded_bench(3)); }));
 
   const cosmic::Run alone(crowded_bench(3));
-  for (auto &run : runs) {
-    EXPECT(std::ranges::equal(run.get().events(), alone.events(), {}, &cosmic_Event::time, &cosmic_Event::time));
+  for (auto &future : runs) {
+    const cosmic::Run run = future.get();
+    EXPECT(std::ranges::equal(run.events(), alone.events(), {}, &cosmic_Event::time, &cosmic_Event::time));
   }
 }
 
 }  // namespace
 
 int main() {
-  a_loop_over_an_unnamed_run_is_safe<cosmic::Run>();
   events_follow_the_rule();
   each_crossing_is_counted_once();
   a_square_centimeter_sees_one_particle_a_minute();
