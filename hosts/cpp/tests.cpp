@@ -235,6 +235,12 @@ concept lends_memory = requires { std::declval<Run>().events(); } || requires { 
 // A temporary is gone before a loop over its results begins, so it mustn't lend any of them.
 static_assert(lends_memory<const cosmic::Run &> && !lends_memory<cosmic::Run> && !lends_memory<const cosmic::Run>);
 
+void a_run_that_was_moved_from_is_empty() {
+  cosmic::Run run(crowded_bench(0));
+  { const cosmic::Run taker = std::move(run); }
+  EXPECT(run.events().empty());
+}
+
 void threads_get_the_same_runs() {
   std::vector<std::future<cosmic::Run>> runs;
   for (int i = 0; i < 4; i++) runs.push_back(std::async(std::launch::async, [] { return cosmic::Run(crowded_bench(3)); }));
@@ -257,6 +263,7 @@ int main() {
   a_time_is_rounded_to_the_nearest_picosecond();
   a_bad_setup_throws();
   only_the_results_take_memory();
+  a_run_that_was_moved_from_is_empty();
   threads_get_the_same_runs();
   std::puts("The C++ tests passed.");
 }
