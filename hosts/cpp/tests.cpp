@@ -4,6 +4,7 @@
 #include <cstdio>
 #include <cstdlib>
 #include <future>
+#include <random>
 #include <type_traits>
 #include <utility>
 
@@ -241,6 +242,45 @@ void a_run_that_was_moved_from_is_empty() {
   EXPECT(run.events().empty());
 }
 
+// However runs are passed around, each shows the results that it owns, and no others.
+void a_run_shows_only_what_it_owns() {
+  const auto summary = [](const cosmic::Run &run) {
+    return std::array<std::size_t, 4>{run.events().size(), run.crossings().size(), run.panels().size(),
+                                      std::size_t(run.counts().real)};
+  };
+  const auto short_run = [](std::uint64_t seed) {
+    cosmic::Setup setup = crowded_bench(seed);
+    setup.duration = 100us;
+    return cosmic::Run(setup);
+  };
+
+  std::array runs = {short_run(0), short_run(1), short_run(2)};
+  std::array owned = {summary(runs[0]), summary(runs[1]), summary(runs[2])};
+  std::mt19937 random;
+  for (int step = 0; step < 1000; step++) {
+    const int from = random() % 3, to = random() % 3;
+    switch (random() % 4) {
+      case 0: {
+        cosmic::Run fresh = short_run(step);
+        owned[to] = summary(fresh);
+        runs[to] = std::move(fresh);
+        break;
+      }
+      case 1:
+        runs[to] = std::move(runs[from]);
+        owned[to] = std::exchange(owned[from], {});
+        break;
+      case 2:
+        EXPECT(summary(cosmic::Run(std::move(runs[from]))) == std::exchange(owned[from], {}));
+        break;
+      default:
+        std::swap(runs[from], runs[to]);
+        std::swap(owned[from], owned[to]);
+    }
+    EXPECT(std::ranges::equal(runs, owned, {}, summary));
+  }
+}
+
 void threads_get_the_same_runs() {
   std::vector<std::future<cosmic::Run>> runs;
   for (int i = 0; i < 4; i++) runs.push_back(std::async(std::launch::async, [] { return cosmic::Run(crowded_bench(3)); }));
@@ -263,6 +303,7 @@ int main() {
   a_time_is_rounded_to_the_nearest_picosecond();
   a_bad_setup_throws();
   only_the_results_take_memory();
+  a_run_shows_only_what_it_owns();
   a_run_that_was_moved_from_is_empty();
   threads_get_the_same_runs();
   std::puts("The C++ tests passed.");
