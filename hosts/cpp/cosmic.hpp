@@ -9,6 +9,7 @@
 #include <span>
 #include <stdexcept>
 #include <string>
+#include <utility>
 #include <vector>
 
 // Without this the C types have hidden visibility, and g++ warns about each class that holds one.
@@ -47,8 +48,8 @@ struct Setup {
   std::uint64_t seed = 0;
 };
 
-// A finished run. Its spans last as long as it does, and the times in them are in picoseconds.
-// Runs share nothing, so each thread may make its own.
+// A finished run. Its spans last until it's destroyed or assigned to, and pass to a Run that it's
+// moved to. The times in them are in picoseconds. Runs share nothing, so each thread may make its own.
 class Run {
  public:
   // Throws std::invalid_argument for a bad setup, and std::bad_alloc if the run would take more
@@ -76,6 +77,14 @@ class Run {
       throw std::invalid_argument(std::string(message.data, message.size));
     }
     report_ = result.ok;
+  }
+
+  // The report goes with the heap that holds it, and leaves the other Run empty.
+  Run(Run &&other) noexcept : heap_(std::move(other.heap_)), report_(std::exchange(other.report_, {})) {}
+  Run &operator=(Run &&other) noexcept {
+    heap_ = std::move(other.heap_);
+    report_ = std::exchange(other.report_, {});
+    return *this;
   }
 
   std::span<const cosmic_Event> events() const & { return {report_.events.data, report_.events.size}; }
