@@ -47,3 +47,8 @@ refuses() {
 
 refuses -1 "1: panel_check: duration must be from 0 to 100 days"
 refuses soon "2: usage: panel_check [HOURS]"
+
+# A table that couldn't be written isn't a success.
+status=0
+message=$(dist/panel_check 0.01 2>&1 >&-) || status=$?
+test "$status: $message" = "1: panel_check: couldn't write the results"
