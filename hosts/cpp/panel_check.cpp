@@ -101,6 +101,7 @@ int main(int argc, char **argv) {
     print_counts(run);
     plot_time_differences(run);
     scan_windows(setup);
+    if (std::fflush(stdout) != 0 || std::ferror(stdout)) throw std::runtime_error("couldn't write the results");
   } catch (const std::exception &error) {
     std::fprintf(stderr, "panel_check: %s\n", error.what());
     return 1;
