@@ -211,9 +211,11 @@ void a_bad_setup_throws() {
   EXPECT(refusal([](auto &setup) { setup.duration = 220 * 24h; }) == "duration must be from 0 to 100 days");
 }
 
-bool fits_in_a_megabyte(const cosmic::Setup &setup) {
+constexpr std::size_t megabyte = 1 << 20;
+
+bool fits_in(std::size_t bytes, const cosmic::Setup &setup) {
   try {
-    cosmic::Run run(setup, 1 << 20);
+    cosmic::Run run(setup, bytes);
   } catch (const std::bad_alloc &) {
     return false;
   }
@@ -221,11 +223,20 @@ bool fits_in_a_megabyte(const cosmic::Setup &setup) {
 }
 
 void only_the_results_take_memory() {
-  EXPECT(!fits_in_a_megabyte(crowded_bench(0)));
+  EXPECT(!fits_in(megabyte, crowded_bench(0)));
 
   // Ten million pulses go by, and make a few hundred accidents.
   const cosmic::Panel noisy = {.width = 1, .length = 1, .noise_rate = 1000};
-  EXPECT(fits_in_a_megabyte({.panels = {noisy, noisy, noisy}, .rule = {{0, 1}, 50ns}, .flux = 0, .duration = 1h}));
+  EXPECT(fits_in(megabyte, {.panels = {noisy, noisy, noisy}, .rule = {{0, 1}, 50ns}, .flux = 0, .duration = 1h}));
+}
+
+// What README.md says to allow.
+std::size_t memory_budget(const cosmic::Run &run) { return megabyte + 300 * run.events().size(); }
+
+void a_slow_recorder_fits_in_its_budget() {
+  const cosmic::Panel panel = {.width = 1, .length = 1};
+  const cosmic::Setup setup = {.panels = {panel, panel}, .rule = {{0, 1}, 50ns}, .dead_time = 1s, .duration = 10min};
+  EXPECT(fits_in(memory_budget(cosmic::Run(setup)), setup));
 }
 
 template <class Run>
@@ -303,6 +314,7 @@ int main() {
   a_time_is_rounded_to_the_nearest_picosecond();
   a_bad_setup_throws();
   only_the_results_take_memory();
+  a_slow_recorder_fits_in_its_budget();
   a_run_shows_only_what_it_owns();
   a_run_that_was_moved_from_is_empty();
   threads_get_the_same_runs();
