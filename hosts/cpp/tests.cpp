@@ -239,6 +239,28 @@ void a_slow_recorder_fits_in_its_budget() {
   EXPECT(fits_in(memory_budget(cosmic::Run(setup)), setup));
 }
 
+// Each bench's results are mostly of another kind. The library's lists grow in jumps, so each is
+// tried at durations that span a doubling.
+void every_kind_of_run_fits_in_its_budget() {
+  const cosmic::Panel quiet = {.width = 1, .length = 1};
+  const cosmic::Panel blind = {.width = 1, .length = 1, .efficiency = 0};
+  const cosmic::Panel noisy = {.width = 1, .length = 1, .noise_rate = 40'000};
+  const cosmic::Setup benches[] = {
+      {.panels = {quiet, blind}, .rule = {{0, 1}, 50ns}, .flux = 100'000},  // misses
+      {.panels = {noisy}, .rule = {{0}, 50ns}, .flux = 0},  // accidents
+      {.panels = {quiet, quiet}, .rule = {{0}, 50ns}, .flux = 40'000},  // real events
+      {.panels = {quiet, noisy}, .rule = {{0, 1}, 100ms}},  // required firings
+      {.panels = {quiet, noisy}, .rule = {{0}, 13ms}},  // other firings
+  };
+
+  for (cosmic::Setup setup : benches) {
+    for (int tenths = 10; tenths <= 20; tenths++) {
+      setup.duration = tenths * 100ms;
+      EXPECT(fits_in(memory_budget(cosmic::Run(setup)), setup));
+    }
+  }
+}
+
 template <class Run>
 concept lends_memory = requires { std::declval<Run>().events(); } || requires { std::declval<Run>().crossings(); } ||
                        requires { std::declval<Run>().panels(); } ||
@@ -314,6 +336,7 @@ int main() {
   a_time_is_rounded_to_the_nearest_picosecond();
   a_bad_setup_throws();
   only_the_results_take_memory();
+  every_kind_of_run_fits_in_its_budget();
   a_slow_recorder_fits_in_its_budget();
   a_run_shows_only_what_it_owns();
   a_run_that_was_moved_from_is_empty();
