@@ -64,7 +64,9 @@ int main() {
 ## What it simulates
 Panels are thin, level rectangles. Particles come one at a time, in straight lines, at the speed of light, with an intensity that goes as cos² of the angle from the vertical. The flux is one per square centimeter per minute unless you set it. There are no showers, no scattering and no pulse heights. [NOTES.md](NOTES.md) has the finer rules.
 
-Times are whole picoseconds, so a run can last up to 100 days, and a delay or a window up to an hour. One core handles about ten million pulses a second, so a day of the caller's bench takes 20 seconds. A run keeps its results, at about 300 bytes an event, and otherwise only the pulses that are in a cable or a window. `Run` takes a memory limit as its second argument.
+Times are whole picoseconds, so a run can last up to 100 days, and a delay or a window up to an hour. One core handles about ten million pulses a second, so a day of the caller's bench takes 20 seconds.
+
+A run keeps its results, and otherwise only the pulses that are in a cable or a window. For the results, allow a megabyte, plus 200 bytes for each crossing (recorded or missed), 200 for each event, and 70 for each firing that an event holds. `Run` takes a memory limit as its second argument, and has none unless you give one.
 
 ## What's proved
 A setup is refused if it's outside the limits, and for no other reason. The rest holds for every run that returns.

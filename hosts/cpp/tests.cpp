@@ -231,7 +231,11 @@ void only_the_results_take_memory() {
 }
 
 // What README.md says to allow.
-std::size_t memory_budget(const cosmic::Run &run) { return megabyte + 300 * run.events().size(); }
+std::size_t memory_budget(const cosmic::Run &run) {
+  std::size_t firings = 0;
+  for (const cosmic_Event &event : run.events()) firings += event.firings.size + event.other_firings.size;
+  return megabyte + 200 * run.crossings().size() + 200 * run.events().size() + 70 * firings;
+}
 
 void a_slow_recorder_fits_in_its_budget() {
   const cosmic::Panel panel = {.width = 1, .length = 1};
