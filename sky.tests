@@ -89,3 +89,11 @@ test "a panel sees the same flux wherever it is in a stack" {
     expect tracks.all(track => not track.crosses(panel) or track.time_at(panel) >= track.time)
   }
 }
+
+test "of two level panels in the same place, the first keeps every track" {
+  var rng = random.new(1)
+  for _ in 0..100 {
+    expect draw_track([square, square], 0, 0, edit rng) is not none
+    expect draw_track([square, square], 1, 0, edit rng) is none
+  }
+}
