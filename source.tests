@@ -210,6 +210,27 @@ test "a seed's tracks don't depend on how the panels respond" {
   expect tracks_of(Setup { ..lively, panels: delayed }) == tracks_of(lively)
 }
 
+fn unlabeled_pulses(setup: Setup) -> List<Pulse> {
+  arrivals_of(setup).1.map(pulse => {
+    if pulse.origin is :crossing(_) { Pulse { ..pulse, origin: :stray } } else { pulse }
+  })
+}
+
+// So what the other tests show of a crossing's pulses holds for a stray's too.
+test "the rule changes only the labels of a seed's pulses" {
+  required = each<List<Int>>([0], [1], [2], [3], [3, 1], [0, 1, 2, 3])
+  changed = Setup { ..lively, rule: Rule { ..lively.rule, required } }
+  expect unlabeled_pulses(changed) == unlabeled_pulses(lively)
+}
+
+test "a panel's efficiency takes nothing from its noise or its chance of an afterpulse" {
+  efficiency = each(0.0, 0.5)
+  panel = Panel { ..square, efficiency, noise_rate: 4000.0, afterpulse_chance: 0.5 }
+  (_, pulses) = arrivals_of(bench_of([panel], [0]))
+  expect is_about(pulses.count(pulse => pulse.origin is :noise), 4000.0)
+  expect is_about(pulses.count(pulse => pulse.origin is :afterpulse), 2000.0 + 5000.0 * efficiency)
+}
+
 // Returns something that each of the source's five generators chose.
 fn first_draws(seed: u64) -> List<Int> {
   var source = Source.new(Setup { ..bench_of([Panel { ..square, noise_rate: 1e4 }], [0]), seed })
