@@ -211,6 +211,11 @@ fn spread_of(times: [Picoseconds]) -> Picoseconds? { (try times.max()) - (try ti
 
 // Returns when a particle's pulse from this panel arrives, or none if it makes no pulse there.
 fn draw_pulse_time(track: Track, panel: Panel, edit rng: Rng) -> Picoseconds? {
+  // It comes after the flight and the cable, give or take six standard deviations.
+  claim if result is some(time) {
+    (time - track.time_at(panel) - panel.cable_delay).abs() <= 6 * panel.jitter
+  }
+
   if not (track.crosses(panel) and rng.chance(panel.efficiency)) { return none }
   track.time_at(panel) + panel.cable_delay + draw_jitter(panel.jitter, edit rng)
 }
