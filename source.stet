@@ -138,8 +138,10 @@ pub Source is Iterator {
 
     claim if result is some(:pulse(pulse)) { @is_past(pulse.time) }
 
-    // It doesn't end while there are particles to draw.
-    claim if result is none { @particles.next_time is none }
+    // It doesn't end while there are particles or noise to draw, or pulses on their way.
+    claim if result is none {
+      @particles.next_time is none and @noise.next_time is none and @in_flight.is_empty()
+    }
 
     loop {
       // It only goes around again after noise or a stray, which can't arrive in the past.
@@ -153,7 +155,7 @@ pub Source is Iterator {
       from_cable = @in_flight.peek()?.time else end_of_time
 
       earliest = min(from_particle, min(from_noise, from_cable))
-      if earliest == end_of_time { return none }
+      if earliest == end_of_time and @in_flight.is_empty() { return none }
       if earliest == from_cable { return :pulse(@deliver_pulse()) }
 
       if earliest == from_noise {
