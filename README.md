@@ -47,7 +47,7 @@ int main() {
 }
 ```
 
-[cosmic.hpp](hosts/cpp/cosmic.hpp) has the C++ interface, and the generated dist/c/cosmic.h describes every field. A run gives:
+[cosmic.hpp](hosts/cpp/cosmic.hpp) has the C++ interface, and the generated dist/c/cosmic.h describes every field. The lists point into the `Run`, so give it a name and keep it while you read them. A run gives:
 
 - `events()`, which is what the recorder kept. Each event is real or an accident, and has the firings that triggered it. It also has the other panels' firings within a window on either side, for checking a panel that isn't in the rule. Each firing says what made it.
 - `crossings()`, with the track of each particle that crossed all of the required panels, and either its event or why it was missed.
@@ -64,7 +64,7 @@ int main() {
 ## What it simulates
 Panels are thin, level rectangles. Particles come one at a time, in straight lines, at the speed of light, with an intensity that goes as cos² of the angle from the vertical. The flux is one per square centimeter per minute unless you set it. There are no showers, no scattering and no pulse heights. [NOTES.md](NOTES.md) has the finer rules.
 
-Times are whole picoseconds, so a run can last up to 100 days, and a delay or a window up to an hour. One core handles about ten million pulses a second, so a day of the caller's bench takes 20 seconds.
+Times are whole picoseconds, so a run can last up to 100 days, and a delay or a window up to an hour. One core handles about ten million pulses a second, so a day of the caller's bench takes 20 seconds. With many panels each pulse takes longer, by about four times with 100 of them.
 
 A run keeps its results, and otherwise only the pulses that are in a cable or a window. For the results, allow a megabyte, plus 200 bytes for each crossing (recorded or missed), 200 for each event, and 70 for each firing that an event holds. `Run` takes a memory limit as its second argument, and has none unless you give one.
 
@@ -85,6 +85,7 @@ A setup is refused if it's outside the limits, and for no other reason. The rest
 
 **Pulses**
 - They reach the electronics in order of time, and jitter is never over six standard deviations.
+- A run doesn't end while a pulse is still on its way.
 - Two setups that differ only in the window, the dead time or the pulse widths start with identical sources of pulses, so a seed gives them the same pulses.
 
 The proofs start from the tracks and pulses that were drawn. They don't say that those are the right ones, and they take the library's own word for whether a track crosses a panel and for what made a pulse. Nor do they say that a run returns.
