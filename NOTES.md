@@ -4,7 +4,7 @@
 SPEC.md leaves these open. Each has the answer that the library gives today.
 
 - **Is a particle recorded if a stray pulse completes the trigger just before its own pulse does?** No. The event's time belongs to the stray pulse, so the event is an accident, and the particle is missed as `preempted`.
-- **Is a particle recorded if its pulse overlaps a stray one, whose firing then stands in for it?** No. The event is an accident, and the particle is missed as `piled_up`, though a real bench would count it as seen. With 20 ns pulses and a 30 ns window, this and the case above take about 1 particle in 14,000 at 800 noise pulses a second, and 1 in 200 at 100,000.
+- **Is a particle recorded if its pulse overlaps a stray one, whose firing then stands in for it?** No. The event is an accident, and the particle is missed as `piled_up`, though a real bench would count it as seen. With 20 ns pulses and a 30 ns window, this and the case above take about 1 particle in 200 at 100,000 noise pulses a second, and fewer in proportion at lower rates.
 - **Does an ignored trigger keep the recorder busy for longer?** No. Only a recorded event starts the dead time.
 - **What does "steps overlapping pulses" mean for a panel?** Its output stays high until its last pulse ends, and only the rising edge counts. Pulses have no height.
 - **Does a rule need vetoes, or "any two of three"?** It has neither. It names the panels that must all fire.
