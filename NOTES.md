@@ -1,14 +1,7 @@
 # Notes
 
 ## Open questions
-SPEC.md leaves these open. Each has the answer that the library gives today.
-
-- **Is a particle recorded if a stray pulse completes the trigger just before its own pulse does?** No. The event's time belongs to the stray pulse, so the event is an accident, and the particle is missed as `preempted`.
-- **Is a particle recorded if its pulse overlaps a stray one, whose firing then stands in for it?** No. The event is an accident, and the particle is missed as `piled_up`, though a real bench would count it as seen. With 20 ns pulses and a 30 ns window, this and the case above take about 1 particle in 200 at 100,000 noise pulses a second, and fewer in proportion at lower rates.
-- **Does an ignored trigger keep the recorder busy for longer?** No. Only a recorded event starts the dead time.
-- **What does "steps overlapping pulses" mean for a panel?** Its output stays high until its last pulse ends, and only the rising edge counts. Pulses have no height.
-- **Does a rule need vetoes, or "any two of three"?** It has neither. It names the panels that must all fire.
-- **Should a run have a memory limit by default?** It has none, so a run that's too large can get the caller killed by the system. Giving 30 cm panels as 30 meters is within the limits, and an hour of that needs tens of gigabytes. A default would also refuse large runs that were meant.
+None.
 
 ## Rules that must always hold
 1. An event is recorded only when every required panel has fired within the window.
@@ -18,8 +11,17 @@ SPEC.md leaves these open. Each has the answer that the library gives today.
 5. The counts are those that a real bench would see: they match the known rates of particles, accidents and dead time.
 6. The same setup and seed give the same run.
 7. A setup that makes no sense is refused with a reason, and never crashes the caller.
+8. For every check, each recorded event has exactly one verdict, and the totals match the verdicts and readings. It's `seen` exactly when its own particle fired the panel in the gate.
+9. An event has a reading exactly when the panel fired in its gate.
+10. Checks only watch. With any checks or none, a seed gives the same events, other panels' firings, crossings, counts and singles.
 
 ## Other rules
+- A rule names the panels that must all fire. It has no vetoes, and no "any two of three".
+- A panel's output stays high until its last pulse ends, and only the rising edge counts. Pulses have no height.
+- Only a recorded event starts the dead time, so an ignored trigger doesn't lengthen it.
+- If a stray pulse completes the trigger just before a particle's own pulse does, the event is an accident, and the particle is missed as `preempted`.
+- If a particle's pulse in a required panel overlaps a stray one, whose firing then stands in for it, the event is an accident, and the particle is missed as `piled_up`, though a real bench would count it. With 20 ns pulses and a 30 ns window, this and the case above take about 1 particle in 200 at 100,000 noise pulses a second, and fewer in proportion at lower rates.
+- A run has no memory limit unless it's given one, so one that's too large can get the caller killed by the system. Giving 30 cm panels as 30 meters is within the limits, and an hour of that needs tens of gigabytes.
 - The window runs from the first required firing to the last, and includes both ends. The event's time is that of the last.
 - A trigger uses up the required panels' firings in its window, even if the recorder ignores it. The next trigger needs new ones.
 - The recorder is free again at exactly the dead time, and a panel at exactly the pulse width.
@@ -32,3 +34,8 @@ SPEC.md leaves these open. Each has the answer that the library gives today.
 - A seed gives the same particles while the flux and the panels' sizes and positions stay the same. The window, the dead time and the pulse widths don't change its pulses.
 - A rule that names a panel twice is refused, since it's most likely a slip for another panel.
 - Positions are within 1000 meters of the origin on each axis, sides are at most 1000 meters, and a noise rate or the flux is at most 1e9.
+- A check's gate is measured from an event's time, and includes both ends. Each recorded event has one for each check, and an ignored trigger has none.
+- Neither the dead time nor the end of the run cuts a gate short. Gates may overlap, and a firing counts in every gate that it falls in, even if it's in the same picosecond as the trigger.
+- A reading is the panel's first firing in the gate, whatever made it. So a `seen` event's reading may be an earlier firing than its particle's. Of firings in the same picosecond, it's the one that was taken first.
+- A verdict is the first that fits of `accident`, `went_past`, `no_pulse`, `out_of_gate`, `piled_up` and `seen`. An afterpulse can be a reading, but never makes an event `seen`.
+- A check is refused if its panel doesn't exist or is required, if either end is more than an hour from the event or isn't a number, or if it closes before it opens. The ends are rounded to whole picoseconds first. Checks are looked at after the rest of the setup, and the reason names the first bad one, counting from 0.
