@@ -60,6 +60,16 @@ pub data Rule {
   window: Picoseconds,
 }
 
+// Asks whether a panel fires in a gate around each recorded event.
+pub data Check {
+  // The index of a panel that the rule doesn't require.
+  panel: Int,
+  // The ends of the gate, measured from the event's time. Either may be negative, and both are
+  // included.
+  opens: Picoseconds,
+  closes: Picoseconds,
+}
+
 pub data Setup {
   panels: List<Panel>,
   rule: Rule,
@@ -70,6 +80,7 @@ pub data Setup {
   // How long particles and noise keep coming.
   duration: Picoseconds,
   seed: u64 = 0,
+  checks: List<Check> = [],
 }
 
 // A number in a Setup or a Panel.
@@ -100,6 +111,26 @@ table allowed_values(setting: Setting) -> Str {
 
 pub data PanelSetting { panel: Size, setting: Setting }
 
+// What's wrong with a check.
+pub type Fault =
+  | unknown_panel(Int)
+  | required_panel(Int)
+  | bad_opening
+  | bad_closing
+  | closes_before_opening
+
+fn Fault.message(self) -> Text {
+  match self {
+    :unknown_panel(panel) => "panel {panel} doesn't exist"
+    :required_panel(panel) => "panel {panel} is required by the rule"
+    :bad_opening => "opens must be a time within an hour of the event"
+    :bad_closing => "closes must be a time within an hour of the event"
+    :closes_before_opening => "the gate closes before it opens"
+  }
+}
+
+pub data CheckFault { check: Size, fault: Fault }
+
 // Why a setup was refused.
 pub type Problem =
   | nothing_required
@@ -107,6 +138,7 @@ pub type Problem =
   | repeated_panel(Int)
   | bad_setting(Setting)
   | bad_panel(PanelSetting)
+  | bad_check(CheckFault)
 
 Problem is Shown {
   fn text(self) -> Text { @message() }
@@ -120,6 +152,7 @@ export fn Problem.message(self) -> Text {
     :repeated_panel(panel) => "the rule requires panel {panel} twice"
     :bad_setting(setting) => "{setting.name} must be {allowed_values(setting)}"
     :bad_panel(bad) => "panel {bad.panel}: {bad.setting.name} must be {allowed_values(bad.setting)}"
+    :bad_check(bad) => "check {bad.check}: {bad.fault.message()}"
   }
 }
 
@@ -136,6 +169,7 @@ pub spec fn makes_sense(setup: Setup) -> Bool {
     and is_within_hours(setup.dead_time, 1)
     and is_within_hours(setup.duration, 100 * 24)
     and 0.0 <= setup.flux <= 1e9
+    and setup.checks.all(check => check_makes_sense(check, setup))
 }
 
 spec fn panel_makes_sense(panel: Panel) -> Bool {
@@ -147,6 +181,14 @@ spec fn panel_makes_sense(panel: Panel) -> Bool {
     and is_within_hours(panel.jitter, 1)
     and is_within_hours(panel.pulse_width, 1)
     and is_within_hours(panel.afterpulse_delay, 1)
+}
+
+spec fn check_makes_sense(check: Check, setup: Setup) -> Bool {
+  0 <= check.panel < setup.panels.size
+    and not setup.rule.required.has(check.panel)
+    and is_within_hours(check.opens.abs(), 1)
+    and is_within_hours(check.closes.abs(), 1)
+    and check.opens <= check.closes
 }
 
 spec fn is_within_hours(time: Picoseconds, hours: Int) -> Bool {
@@ -175,6 +217,19 @@ pub fn Setup.check(self) fails Problem {
   if not is_delay(@dead_time) { fail :bad_setting(:dead_time) }
   if not is_rate(@flux) { fail :bad_setting(:flux) }
   if not 0 <= @duration <= max_duration { fail :bad_setting(:duration) }
+
+  for index, check in @checks {
+    if @fault_in(check) is some(fault) { fail :bad_check(CheckFault { check: index, fault }) }
+  }
+}
+
+fn Setup.fault_in(self, check: Check) -> Fault? {
+  if not 0 <= check.panel < @panels.size { return :unknown_panel(check.panel) }
+  if @rule.required.has(check.panel) { return :required_panel(check.panel) }
+  if not is_offset(check.opens) { return :bad_opening }
+  if not is_offset(check.closes) { return :bad_closing }
+  if check.closes < check.opens { return :closes_before_opening }
+  none
 }
 
 fn Panel.bad_setting(self) -> Setting? {
@@ -197,3 +252,4 @@ fn is_chance(chance: F64) -> Bool { 0.0 <= chance <= 1.0 }
 fn is_rate(rate: F64) -> Bool { 0.0 <= rate <= max_rate }
 
 fn is_delay(time: Picoseconds) -> Bool { 0 <= time <= max_delay }
+fn is_offset(time: Picoseconds) -> Bool { -max_delay <= time <= max_delay }

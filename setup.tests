@@ -78,3 +78,25 @@ test "a refusal says what's allowed" {
   expect refusal(Setup { ..good, dead_time: -1 }) == "dead_time must be from 0 to an hour"
   expect "{Problem.unknown_panel(7)}" == "the rule requires panel 7, which doesn't exist"
 }
+
+// Panels 0 and 2 are required, and a good check comes first.
+fn refusal_of_check(panel: Int, opens: Picoseconds, closes: Picoseconds) -> Text {
+  checks: List<Check> = [Check { panel: 1, opens: 0, closes: 0 }, Check { panel, opens, closes }]
+  refusal(Setup { ..requiring([0, 2]), panels: [square, square, square], checks })
+}
+
+test "a check names a panel outside the rule" {
+  expect refusal_of_check(1, 0, 0) == "accepted"
+  expect refusal_of_check(3, 0, 0) == "check 1: panel 3 doesn't exist"
+  expect refusal_of_check(-1, 0, 0) == "check 1: panel -1 doesn't exist"
+  expect refusal_of_check(2, 0, 0) == "check 1: panel 2 is required by the rule"
+}
+
+test "a gate is within an hour of its event, and doesn't close before it opens" {
+  expect refusal_of_check(1, -hour, hour) == "accepted"
+  expect refusal_of_check(1, 1, 0) == "check 1: the gate closes before it opens"
+
+  bad = each(-hour - 1, hour + 1, Int.min_value(), Int.max_value())
+  expect refusal_of_check(1, bad, 0) == "check 1: opens must be a time within an hour of the event"
+  expect refusal_of_check(1, 0, bad) == "check 1: closes must be a time within an hour of the event"
+}

@@ -39,6 +39,12 @@ struct Rule {
   Time window{};
 };
 
+// A gate for a panel outside the rule. Its ends are measured from each event's time, and may be negative.
+struct Check {
+  std::int64_t panel = 0;
+  Time opens{}, closes{};
+};
+
 struct Setup {
   std::vector<Panel> panels{};
   Rule rule{};
@@ -46,6 +52,7 @@ struct Setup {
   double flux = cosmic_sea_level_flux;
   Time duration{};
   std::uint64_t seed = 0;
+  std::vector<Check> checks{};
 };
 
 // A finished run. Its spans last until it's destroyed or assigned to, and pass to a Run that it's
@@ -60,6 +67,8 @@ class Run {
     std::vector<cosmic_Panel> panels;
     for (const Panel &panel : setup.panels) panels.push_back(to_c(panel));
     std::vector<std::int64_t> required = setup.rule.required;
+    std::vector<cosmic_Check> checks;
+    for (const Check &check : setup.checks) checks.push_back(to_c(check));
     const cosmic_Setup c_setup = {
         .panels = {panels.data(), panels.size(), 0},
         .rule = {.required = {required.data(), required.size(), 0}, .window = to_c(setup.rule.window)},
@@ -67,6 +76,7 @@ class Run {
         .flux = setup.flux,
         .duration = to_c(setup.duration),
         .seed = setup.seed,
+        .checks = {checks.data(), checks.size(), 0},
     };
 
     cosmic_ReportOrProblem result;
@@ -101,6 +111,15 @@ class Run {
   // A time that's negative, too large or not a number becomes -1, which the library refuses by name.
   static std::int64_t to_c(Time time) {
     return time.count() >= 0 && time.count() < 0x1p63 ? std::llround(time.count()) : -1;
+  }
+
+  // A gate may end at -1, so here a time that's too large or not a number becomes one that's far too early.
+  static std::int64_t offset_to_c(Time time) {
+    return std::abs(time.count()) < 0x1p63 ? std::llround(time.count()) : INT64_MIN;
+  }
+
+  static cosmic_Check to_c(const Check &check) {
+    return {.panel = check.panel, .opens = offset_to_c(check.opens), .closes = offset_to_c(check.closes)};
   }
 
   static cosmic_Panel to_c(const Panel &panel) {

@@ -3,6 +3,7 @@
 #include <array>
 #include <cstdio>
 #include <cstdlib>
+#include <functional>
 #include <future>
 #include <random>
 #include <type_traits>
@@ -150,7 +151,8 @@ void every_setting_reaches_the_library() {
                            {-0.03, 0.04, 0.2, 1.2, 0.8, 0.75, 2e6, 5000, 6000, 22'000, 0.25, 120'000},
                            {0.05, 0.06, -0.1, 1.3, 0.7, 0.95, 3e6, 7000, 8000, 23'000, 0.35, 130'000}};
   std::int64_t required[] = {2, 0};
-  cosmic_Setup setup = {{panels, 3, 0}, {{required, 2, 0}, 25'000}, 300'000, 4e6, 2'000'000'000, 0xfedc'ba98'7654'3211};
+  cosmic_Setup setup = {{panels, 3, 0}, {{required, 2, 0}, 25'000}, 300'000, 4e6, 2'000'000'000, 0xfedc'ba98'7654'3211,
+                        {}};
   EXPECT(matches(run, setup));
 
   // That only shows something if each setting matters to this run.
@@ -178,6 +180,7 @@ void settings_that_are_left_out_mean_a_perfect_bench() {
 
   const cosmic::Setup setup;
   EXPECT(setup.rule.window == 0s && setup.dead_time == 0s && setup.flux == 10'000.0 / 60 && setup.seed == 0);
+  EXPECT(setup.checks.empty());
 }
 
 void a_time_is_rounded_to_the_nearest_picosecond() {
@@ -189,7 +192,7 @@ void a_time_is_rounded_to_the_nearest_picosecond() {
   }
 }
 
-std::string refusal(void (*change)(cosmic::Setup &)) {
+std::string refusal(std::function<void(cosmic::Setup &)> change) {
   cosmic::Setup setup = crowded_bench(0);
   change(setup);
   try {
@@ -209,6 +212,27 @@ void a_bad_setup_throws() {
 
   // In 64 bits of picoseconds, this would wrap around to about six days.
   EXPECT(refusal([](auto &setup) { setup.duration = 220 * 24h; }) == "duration must be from 0 to 100 days");
+}
+
+void a_bad_check_throws() {
+  const auto after_a_good_one = [](cosmic::Check check) {
+    return refusal([=](auto &setup) { setup.checks = {{1, -30ns, 30ns}, check}; });
+  };
+  const cosmic::Time picosecond(1);
+  const std::string bad_opening = "check 1: opens must be a time within an hour of the event";
+  const std::string bad_closing = "check 1: closes must be a time within an hour of the event";
+
+  EXPECT(after_a_good_one({3, 0ns, 0ns}) == "check 1: panel 3 doesn't exist");
+  EXPECT(after_a_good_one({-1, 0ns, 0ns}) == "check 1: panel -1 doesn't exist");
+  EXPECT(after_a_good_one({2, 0ns, 0ns}) == "check 1: panel 2 is required by the rule");
+  EXPECT(after_a_good_one({1, picosecond, 0ns}) == "check 1: the gate closes before it opens");
+  EXPECT(after_a_good_one({1, -1h - picosecond, 0ns}) == bad_opening);
+  EXPECT(after_a_good_one({1, 0ns, 1h + picosecond}) == bad_closing);
+  for (double bad : {double(NAN), HUGE_VAL, -HUGE_VAL, 0x1p63, -0x1p63, 0x1p64}) {
+    EXPECT(after_a_good_one({1, cosmic::Time(bad), 1h}) == bad_opening);
+    EXPECT(after_a_good_one({1, -1h, cosmic::Time(bad)}) == bad_closing);
+  }
+  EXPECT(after_a_good_one({1, -1h, 1h}) == "accepted");
 }
 
 constexpr std::size_t megabyte = 1 << 20;
@@ -339,6 +363,7 @@ int main() {
   settings_that_are_left_out_mean_a_perfect_bench();
   a_time_is_rounded_to_the_nearest_picosecond();
   a_bad_setup_throws();
+  a_bad_check_throws();
   only_the_results_take_memory();
   every_kind_of_run_fits_in_its_budget();
   a_slow_recorder_fits_in_its_budget();
