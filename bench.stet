@@ -1,5 +1,6 @@
 // Wires the electronics together, and tells the ledger what they do with each particle's pulses.
 
+import ./checker { Checker }
 import ./coincidence { Coincidence, Trigger, meets_rule, needs_last }
 import ./discriminator { Discriminator }
 import ./expected { Due, after_offer, triggers_in }
@@ -16,6 +17,7 @@ pub type Bench {
   pub readonly coincidence: Coincidence,
   pub readonly recorder: Recorder,
   pub readonly ledger: Ledger,
+  checker: Checker,
   pub readonly setup: ProofOnly<Setup>,
   // Every pulse that it has received.
   pub readonly pulses: ProofOnly<List<Pulse>> = proof_only([]),
@@ -62,6 +64,7 @@ pub fn Bench.new(setup: Setup) -> Bench {
     coincidence: Coincidence.new(setup.rule, setup.panels.size),
     recorder: Recorder.new(setup.dead_time, setup.rule.window),
     ledger: Ledger.new(),
+    checker: Checker.new(setup),
     setup: proof_only(setup),
   }
 }
@@ -109,6 +112,7 @@ fn Bench.receive_pulse(edit self, pulse: Pulse) {
 
   if not @coincidence.rule.required.has(pulse.panel) {
     if fires { @recorder.read_out(pulse) }
+    @checker.watch(pulse, fires, @recorder.events)
   } else if not fires {
     @ledger.lose_pulse(pulse.origin, :piled_up)
   } else if @coincidence.add(pulse) is some(trigger) {
@@ -172,5 +176,6 @@ pub fn Bench.finish(take self) -> Report {
     PanelCounts { pulses: discriminator.pulse_count, firings: discriminator.firing_count }
   })
 
-  Report { events: @recorder.events, crossings, counts, panels }
+  checks = @checker.finish(@recorder.events)
+  Report { events: @recorder.events, crossings, counts, panels, checks }
 }

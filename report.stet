@@ -1,5 +1,6 @@
 // What a run gives back: the recorded events, beside the truth.
 
+import ./checker { CheckResult }
 import ./ledger { Crossing, Miss, Outcome }
 import ./recorder { Event, Truth }
 import ./source { Pulse }
@@ -12,6 +13,8 @@ pub data Report {
   counts: Counts,
   // The singles of each panel.
   panels: List<PanelCounts>,
+  // What each of the setup's checks found, in the order given.
+  checks: List<CheckResult>,
 }
 
 pub data Counts {

@@ -6,7 +6,7 @@ import ../cosmic { run }
 import ../ledger { Miss, Outcome }
 import ../recorder { Event, Truth }
 import ../report { Report }
-import ../setup { Panel, Rule, Setup }
+import ../setup { Check, Panel, Rule, Setup }
 import ../sky { Track }
 import ../source { Arrival, Origin, Particle, Pulse, Source }
 
@@ -88,12 +88,30 @@ fn model(setup: Setup, particle_count: Size, pulses: [Pulse]) -> (List<Event>, L
   (events, outcomes, triggers.size - events.size)
 }
 
+fn is_in_gate(pulse: Pulse, check: Check, event: Event) -> Bool {
+  pulse.panel == check.panel and check.opens <= pulse.time - event.time <= check.closes
+}
+
+fn expect_checks(report: Report, setup: Setup, pulses: [Pulse]) {
+  positions = List.filled_by(pulses.size, at => at)
+  firings = positions.filter(at => fires(setup, pulses, at)).map(at => pulses[at])
+  expect report.checks.size == setup.checks.size
+  for index, check in setup.checks {
+    readings = report.events.map(event => {
+      firings.filter(firing => is_in_gate(firing, check, event)).get(0)
+    })
+
+    expect report.checks[index].readings == readings
+  }
+}
+
 fn expect_agreement(report: Report, setup: Setup, arrivals: [Arrival]) -> List<Outcome> {
   pulses = arrivals.filter_map(arrival => if arrival is :pulse(pulse) { pulse } else { none })
   (events, outcomes, ignored_triggers) = model(setup, arrivals.size - pulses.size, pulses)
   expect report.events == events
   expect report.crossings.map(crossing => crossing.outcome) == outcomes
   expect report.counts.ignored_triggers == ignored_triggers
+  expect_checks(report, setup, pulses)
   outcomes
 }
 
@@ -101,6 +119,20 @@ fn expect_agreement(report: Report, setup: Setup, arrivals: [Arrival]) -> List<O
 type Tick = Int where 0 <= it <= 6
 type PanelIndex = Int where 0 <= it <= 2
 type Cause = particle([Tick?; 3]) | noise(PanelIndex)
+
+// It picks one of the panels outside the rule.
+data Gate { pick: PanelIndex, opens: Offset, length: Tick }
+type Offset = Int where -12 <= it <= 12
+
+fn checks_of(gates: [Gate], panel_count: Size, required: [Int]) -> List<Check> {
+  others = List.filled_by(panel_count, panel => panel).filter(panel => not required.has(panel))
+  if others.is_empty() { return [] }
+  gates.map(gate => Check {
+    panel: others[gate.pick % others.size],
+    opens: gate.opens,
+    closes: gate.opens + gate.length,
+  })
+}
 
 const rules: List<List<Int>> = [[1], [2, 0], [0, 1, 2]]
 const track = Track { time: 0, x: 0.0, y: 0.0, z: 0.0, slope_x: 0.0, slope_y: 0.0 }
@@ -133,10 +165,12 @@ test "the bench agrees with the model on any pulses" (
   widths: [Tick; 3],
   window: Tick,
   dead_time: Tick,
+  gates: List<Gate>,
 ) {
   panels = widths.map(pulse_width => Panel { width: 1.0, length: 1.0, pulse_width })
   for required in rules {
-    setup = Setup { panels, rule: Rule { required, window }, dead_time, duration: 0 }
+    checks = checks_of(gates, 3, required)
+    setup = Setup { panels, rule: Rule { required, window }, dead_time, duration: 0, checks }
     arrivals = arrivals_of(causes, required)
     var bench = Bench.new(setup)
     for arrival in arrivals { bench.receive(arrival) }
@@ -193,16 +227,23 @@ test "a whole run of four panels agrees with the model, under any rule" (
   window: Tick,
   dead_time: Tick,
   seed: u64,
+  gates: List<Gate>,
 ) {
   chosen = [2, 0, 3, 1].filter(panel => is_required[panel])
+  required: List<Int> = if chosen.is_empty() { [0, 1, 2, 3] } else { chosen }
   setup = Setup {
     panels: ticks.map(fast_panel),
-    rule: Rule { required: if chosen.is_empty() { [0, 1, 2, 3] } else { chosen }, window },
+    rule: Rule { required, window },
     dead_time: 3 * dead_time,
     flux: 1e9,
     duration: 300,
     seed,
+    checks: checks_of(gates, 4, required),
   }
 
-  _ = expect_agreement(run(setup), setup, Source.new(setup).list())
+  report = run(setup)
+  _ = expect_agreement(report, setup, Source.new(setup).list())
+
+  // Checks only watch.
+  expect Report { ..report, checks: [] } == run(Setup { ..setup, checks: [] })
 }
