@@ -112,7 +112,7 @@ fn Bench.receive_pulse(edit self, pulse: Pulse) {
 
   if not @coincidence.rule.required.has(pulse.panel) {
     if fires { @recorder.read_out(pulse) }
-    @checker.watch(pulse, fires, @recorder.events)
+    @checker.add(pulse, fires, @recorder.events, @ledger.outcomes)
   } else if not fires {
     @ledger.lose_pulse(pulse.origin, :piled_up)
   } else if @coincidence.add(pulse) is some(trigger) {
@@ -176,6 +176,6 @@ pub fn Bench.finish(take self) -> Report {
     PanelCounts { pulses: discriminator.pulse_count, firings: discriminator.firing_count }
   })
 
-  checks = @checker.finish(@recorder.events)
+  checks = @checker.finish(@recorder.events, @ledger)
   Report { events: @recorder.events, crossings, counts, panels, checks }
 }

@@ -1,50 +1,105 @@
 // Carries out a setup's checks. It only watches, so nothing else on the bench depends on it.
 
 import ./gates { Gates }
+import ./ledger { Ledger, Outcome }
 import ./recorder { Event }
-import ./setup { Check, Setup }
+import ./setup { Check, Panel, Setup }
+import ./sky { Track }
 import ./source { Pulse }
+import ./witness { OwnPulse, Witness }
+
+// Why an event's particle did or didn't fire a checked panel in its gate. It's the first that fits.
+pub type Verdict =
+  // The event is an accident, so it has no particle.
+  | accident
+  // The particle didn't cross the panel.
+  | went_past
+  // It crossed, and made no pulse there.
+  | no_pulse
+  // Its own pulse arrived outside the gate. An afterpulse isn't its own.
+  | out_of_gate
+  // That pulse overlapped an earlier one, so it didn't fire the panel.
+  | piled_up
+  // That pulse fired the panel.
+  | seen
 
 // What a check found. Its lists have an entry for each event, in the same order.
 pub data CheckResult {
   // What a real bench would see: the panel's first firing in the gate, if it fired.
   readings: List<Pulse?>,
+  // The truth.
+  verdicts: List<Verdict>,
 }
+
+// What's kept for a panel that has checks.
+type Watch { panel: Panel, gates: Gates, witness: Witness }
 
 pub type Checker {
   checks: List<Check>,
   // This is none for a panel that has no checks.
-  gates: List<Box<Gates>?>,
+  watches: List<Box<Watch>?>,
 }
 
 pub fn Checker.new(setup: Setup) -> Checker {
-  gates = List.filled_by(setup.panels.size, panel => {
-    checks = setup.checks.filter(check => check.panel == panel)
-    if checks.is_empty() { none } else { some(Box.of(Gates.new(checks))) }
+  watches = List.filled_by(setup.panels.size, index => {
+    checks = setup.checks.filter(check => check.panel == index)
+    if checks.is_empty() { return none }
+    watch = Watch { panel: setup.panels[index], gates: Gates.new(checks), witness: Witness.new() }
+    some(Box.of(watch))
   })
 
-  Checker { checks: setup.checks, gates }
+  Checker { checks: setup.checks, watches }
 }
 
 // Takes the next pulse of a panel that isn't required, and whether it fired the panel.
-pub fn Checker.watch(edit self, pulse: Pulse, fires: Bool, events: [Event]) {
-  edit gates = @gates[pulse.panel] else return
-  if fires { gates.add(pulse, events) }
+pub fn Checker.add(edit self, pulse: Pulse, fires: Bool, events: [Event], outcomes: [Outcome?]) {
+  edit watch = @watches[pulse.panel] else return
+  if fires { watch.gates.add(pulse, events) }
+  if pulse.origin is :crossing(crossing) {
+    watch.witness.add(OwnPulse { crossing, time: pulse.time, fires }, outcomes)
+  }
 }
 
 // Call this once every pulse has arrived.
-pub fn Checker.finish(take self, events: [Event]) -> List<CheckResult> {
-  var by_panel = List<List<List<Pulse?>>>()
-  for gates in take @gates {
-    by_panel.push(if take gates is some(some_gates) { some_gates.value.finish(events) } else { [] })
+pub fn Checker.finish(take self, events: [Event], ledger: Ledger) -> List<CheckResult> {
+  var by_panel = List<List<CheckResult>>()
+  for watch in take @watches {
+    by_panel.push(if take watch is some(boxed) { boxed.value.finish(events, ledger) } else { [] })
   }
 
+  // Each panel's results are in the order of its checks.
   var results = List<CheckResult>()
   for check in reverse @checks {
-    readings = by_panel[check.panel].pop() else panic("each check has its gates")
-    results.push(CheckResult { readings })
+    results.push(by_panel[check.panel].pop() else panic("each check has a result"))
   }
 
   results.reverse()
   results
+}
+
+fn Watch.finish(take self, events: [Event], ledger: Ledger) -> List<CheckResult> {
+  own_pulses = @witness.finish(events.size, ledger.outcomes)
+  var results = List<CheckResult>()
+  for series in take @gates.finish(events) {
+    verdicts = List.filled_by(events.size, index => {
+      verdict_of(events[index], own_pulses[index], series.check, @panel, ledger.tracks)
+    })
+
+    results.push(CheckResult { readings: take series.readings, verdicts })
+  }
+
+  results
+}
+
+fn verdict_of(
+  event: Event,
+  own: OwnPulse?,
+  check: Check,
+  panel: Panel,
+  tracks: [Track],
+) -> Verdict {
+  :real(crossing) = event.truth else return :accident
+  pulse = own else return if tracks[crossing].crosses(panel) { :no_pulse } else { :went_past }
+  if not event.time + check.opens <= pulse.time <= event.time + check.closes { return :out_of_gate }
+  if pulse.fires { :seen } else { :piled_up }
 }

@@ -10,9 +10,9 @@ import ./source { Pulse }
 const never_opens = Int.max_value()
 
 // One check's gates.
-type Series {
+pub data Series {
   check: Check,
-  // It has one for each event whose gate opened no later than the last firing that was read.
+  // Until the end, it only has those of the gates that had opened by the last firing that was read.
   readings: List<Pulse?> = [],
 }
 
@@ -66,16 +66,9 @@ fn Gates.read_oldest(edit self, events: [Event]) {
   }
 }
 
-// Call this once every pulse has arrived. Returns each check's reading for each event.
-pub fn Gates.finish(take self, events: [Event]) -> List<List<Pulse?>> {
+// Call this once every pulse has arrived. Returns each check, with its reading for each event.
+pub fn Gates.finish(take self, events: [Event]) -> List<Series> {
   while not @delay_line.is_empty() { @read_oldest(events) }
-
-  var all = List<List<Pulse?>>()
-  for series in take @series {
-    var readings = take series.readings
-    readings.grow_to(events.size, none)
-    all.push(readings)
-  }
-
-  all
+  for edit series in @series { series.readings.grow_to(events.size, none) }
+  @series
 }

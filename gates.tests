@@ -15,7 +15,7 @@ fn read(ends: [(Picoseconds, Picoseconds)], steps: [Step]) -> List<List<Picoseco
     }
   }
 
-  gates.finish(events).map(readings => readings.map(reading => reading?.time))
+  gates.finish(events).map(series => series.readings.map(reading => reading?.time))
 }
 
 test "a gate reads its first firing, and includes both of its ends" {

@@ -2,6 +2,7 @@
 // with the library.
 
 import ../bench { Bench }
+import ../checker { Verdict }
 import ../cosmic { run }
 import ../ledger { Miss, Outcome }
 import ../recorder { Event, Truth }
@@ -92,6 +93,23 @@ fn is_in_gate(pulse: Pulse, check: Check, event: Event) -> Bool {
   pulse.panel == check.panel and check.opens <= pulse.time - event.time <= check.closes
 }
 
+fn verdict_of(
+  event: Event,
+  check: Check,
+  setup: Setup,
+  report: Report,
+  pulses: [Pulse],
+) -> Verdict {
+  :real(particle) = event.truth else return :accident
+  if not report.crossings[particle].track.crosses(setup.panels[check.panel]) { return :went_past }
+  own = pulses.find_where(
+    pulse => pulse.panel == check.panel and pulse.origin == :crossing(particle)
+  )
+  at = own else return :no_pulse
+  if not is_in_gate(pulses[at], check, event) { return :out_of_gate }
+  if fires(setup, pulses, at) { :seen } else { :piled_up }
+}
+
 fn expect_checks(report: Report, setup: Setup, pulses: [Pulse]) {
   positions = List.filled_by(pulses.size, at => at)
   firings = positions.filter(at => fires(setup, pulses, at)).map(at => pulses[at])
@@ -101,7 +119,9 @@ fn expect_checks(report: Report, setup: Setup, pulses: [Pulse]) {
       firings.filter(firing => is_in_gate(firing, check, event)).get(0)
     })
 
+    verdicts = report.events.map(event => verdict_of(event, check, setup, report, pulses))
     expect report.checks[index].readings == readings
+    expect report.checks[index].verdicts == verdicts
   }
 }
 
@@ -202,6 +222,33 @@ test "the bench agrees with the model in a crowded run" {
   outcomes = expect_agreement(run(setup), setup, Source.new(setup).list())
   expect outcomes.any(outcome => outcome is :recorded(_))
   expect Miss.all.all(reason => outcomes.has(:missed(reason)))
+}
+
+test "checks of two panels agree with the model in a crowded run" {
+  panel = Panel { width: 1.0, length: 1.0, noise_rate: 1e7, jitter: 3000, pulse_width: 4000 }
+  early = Panel { ..panel, x: 0.3, efficiency: 0.7, afterpulse_chance: 0.3, afterpulse_delay: 9000 }
+  late = Panel { ..early, x: -0.3, z: 0.1, cable_delay: 600_000 }
+  trusted = Panel { ..panel, cable_delay: 300_000 }
+  setup = Setup {
+    panels: [trusted, early, trusted, late],
+    rule: Rule { required: [0, 2], window: 8000 },
+    dead_time: 20_000,
+    flux: 2e7,
+    duration: 10_000_000,
+    seed: each(1, 2),
+    checks: [
+      Check { panel: 3, opens: 296_000, closes: 301_000 },
+      Check { panel: 1, opens: -304_000, closes: -299_000 },
+      Check { panel: 3, opens: -1_000_000, closes: 1_000_000 },
+      Check { panel: 1, opens: 0, closes: 50_000 },
+    ],
+  }
+
+  report = run(setup)
+  _ = expect_agreement(report, setup, Source.new(setup).list())
+  for result in report.checks[..2] {
+    expect Verdict.all.all(verdict => result.verdicts.has(verdict))
+  }
 }
 
 // Its times are a few picoseconds, so that real pulses tie and land on the ends of windows too.
