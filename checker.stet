@@ -29,6 +29,21 @@ pub data CheckResult {
   readings: List<Pulse?>,
   // The truth.
   verdicts: List<Verdict>,
+  totals: CheckTotals,
+}
+
+pub data CheckTotals {
+  // How many events have each verdict.
+  accident: Size,
+  went_past: Size,
+  no_pulse: Size,
+  out_of_gate: Size,
+  piled_up: Size,
+  seen: Size,
+  // Events that have a reading.
+  fired: Size,
+  // Those of them that aren't `seen`.
+  by_chance: Size,
 }
 
 // What's kept for a panel that has checks.
@@ -85,7 +100,8 @@ fn Watch.finish(take self, events: [Event], ledger: Ledger) -> List<CheckResult>
       verdict_of(events[index], own_pulses[index], series.check, @panel, ledger.tracks)
     })
 
-    results.push(CheckResult { readings: take series.readings, verdicts })
+    totals = CheckTotals.of(series.readings, verdicts)
+    results.push(CheckResult { readings: take series.readings, verdicts, totals })
   }
 
   results
@@ -102,4 +118,22 @@ fn verdict_of(
   pulse = own else return if tracks[crossing].crosses(panel) { :no_pulse } else { :went_past }
   if not event.time + check.opens <= pulse.time <= event.time + check.closes { return :out_of_gate }
   if pulse.fires { :seen } else { :piled_up }
+}
+
+fn CheckTotals.of(readings: [Pulse?], verdicts: [Verdict]) -> CheckTotals {
+  var by_chance: Size = 0
+  for index, reading in readings {
+    if reading is not none and verdicts[index] != :seen { by_chance += 1 }
+  }
+
+  CheckTotals {
+    accident: verdicts.count(verdict => verdict == :accident),
+    went_past: verdicts.count(verdict => verdict == :went_past),
+    no_pulse: verdicts.count(verdict => verdict == :no_pulse),
+    out_of_gate: verdicts.count(verdict => verdict == :out_of_gate),
+    piled_up: verdicts.count(verdict => verdict == :piled_up),
+    seen: verdicts.count(verdict => verdict == :seen),
+    fired: readings.count(reading => reading is not none),
+    by_chance,
+  }
 }
