@@ -1,5 +1,6 @@
 // Carries out a setup's checks. It only watches, so nothing else on the bench depends on it.
 
+import hint
 import ./gates { Gates }
 import ./ledger { Ledger, Outcome }
 import ./recorder { Event }
@@ -68,10 +69,15 @@ pub fn Checker.new(setup: Setup) -> Checker {
 
 // Takes the next pulse of a panel that isn't required, and whether it fired the panel.
 pub fn Checker.add(edit self, pulse: Pulse, fires: Bool, events: [Event], outcomes: [Outcome?]) {
-  edit watch = @watches[pulse.panel] else return
-  if fires { watch.gates.add(pulse, events) }
+  if edit @watches[pulse.panel] is some(watch) { watch.add(pulse, fires, events, outcomes) }
+}
+
+fn Watch.add(edit self, pulse: Pulse, fires: Bool, events: [Event], outcomes: [Outcome?]) {
+  hint.no_inline()  // In the bench's loop, this would slow a run that has no checks.
+
+  if fires { @gates.add(pulse, events) }
   if pulse.origin is :crossing(crossing) {
-    watch.witness.add(OwnPulse { crossing, time: pulse.time, fires }, outcomes)
+    @witness.add(OwnPulse { crossing, time: pulse.time, fires }, outcomes)
   }
 }
 
