@@ -100,12 +100,14 @@ class Run {
   std::span<const cosmic_Event> events() const & { return {report_.events.data, report_.events.size}; }
   std::span<const cosmic_Crossing> crossings() const & { return {report_.crossings.data, report_.crossings.size}; }
   std::span<const cosmic_PanelCounts> panels() const & { return {report_.panels.data, report_.panels.size}; }
+  std::span<const cosmic_CheckResult> checks() const & { return {report_.checks.data, report_.checks.size}; }
   cosmic_Counts counts() const { return report_.counts; }
 
   // A temporary would be gone before a loop over its span began, so give the Run a name first.
   void events() const && = delete;
   void crossings() const && = delete;
   void panels() const && = delete;
+  void checks() const && = delete;
 
  private:
   // A time that's negative, too large or not a number becomes -1, which the library refuses by name.
@@ -162,6 +164,16 @@ inline std::span<const cosmic_Pulse> firings(const cosmic_Event &event) {
 
 inline std::span<const cosmic_Pulse> other_firings(const cosmic_Event &event) {
   return {event.other_firings.data, event.other_firings.size};
+}
+
+// A check's reading for each event. If `is_some`, its `value` is the panel's first firing in the gate.
+inline std::span<const cosmic_PulseOrNone> readings(const cosmic_CheckResult &check) {
+  return {check.readings.data, check.readings.size};
+}
+
+// A check's verdict for each event.
+inline std::span<const cosmic_Verdict> verdicts(const cosmic_CheckResult &check) {
+  return {check.verdicts.data, check.verdicts.size};
 }
 
 }  // namespace cosmic

@@ -192,6 +192,54 @@ void a_time_is_rounded_to_the_nearest_picosecond() {
   }
 }
 
+// The middle panel's readout has every firing that these gates can hold, so it says what they should read.
+void readings_agree_with_the_readout() {
+  cosmic::Setup setup = crowded_bench(4);
+  setup.checks = {{1, -25ns, 25ns}, {1, -20ns, -3ns}, {1, 2ns, 11ns}};
+  const cosmic::Run run(setup);
+  EXPECT(run.checks().size() == 3);
+
+  for (int index = 0; const cosmic_CheckResult &result : run.checks()) {
+    const cosmic::Check &check = setup.checks[index++];
+    EXPECT(cosmic::readings(result).size() == run.events().size());
+    EXPECT(cosmic::verdicts(result).size() == run.events().size());
+
+    std::int64_t fired = 0, by_chance = 0;
+    for (int at = 0; const cosmic_Event &event : run.events()) {
+      const auto firings = cosmic::other_firings(event);
+      const auto first = std::ranges::find_if(firings, [&](const cosmic_Pulse &firing) {
+        const cosmic::Time offset(firing.time - event.time);
+        return check.opens <= offset && offset <= check.closes;
+      });
+      const cosmic_PulseOrNone &reading = cosmic::readings(result)[at];
+      EXPECT(reading.is_some == (first != firings.end()));
+      EXPECT(!reading.is_some || is_same_pulse(reading.value, *first));
+      fired += reading.is_some;
+      by_chance += reading.is_some && cosmic::verdicts(result)[at] != cosmic_Verdict_seen;
+      at++;
+    }
+
+    const auto is_total = [&](std::int64_t total, cosmic_Verdict verdict) {
+      return total > 0 && total == std::ranges::count(cosmic::verdicts(result), verdict);
+    };
+    const cosmic_CheckTotals &totals = result.totals;
+    EXPECT(totals.fired == fired && totals.by_chance == by_chance && by_chance > 0);
+    EXPECT(is_total(totals.accident, cosmic_Verdict_accident) && is_total(totals.no_pulse, cosmic_Verdict_no_pulse));
+    EXPECT(is_total(totals.out_of_gate, cosmic_Verdict_out_of_gate));
+    EXPECT(is_total(totals.piled_up, cosmic_Verdict_piled_up) && is_total(totals.seen, cosmic_Verdict_seen));
+  }
+}
+
+// The panel's pulse comes a picosecond before each event.
+void a_gate_is_rounded_to_the_nearest_picosecond() {
+  const cosmic::Panel trusted = {.width = 1, .length = 1, .cable_delay = cosmic::Time(1)};
+  cosmic::Setup setup = {.panels = {trusted, {.width = 1, .length = 1}, trusted}, .rule = {{0, 2}, 30ns},
+                         .duration = 10s, .seed = 1};
+  for (double end : {-1.6, -1.4, -0.6, -0.4}) setup.checks.push_back({1, cosmic::Time(end), cosmic::Time(end)});
+  const cosmic::Run run(setup);
+  EXPECT(std::ranges::equal(run.checks(), std::array{0, 1700, 1700, 0}, {}, [](auto &check) { return check.totals.seen; }));
+}
+
 std::string refusal(std::function<void(cosmic::Setup &)> change) {
   cosmic::Setup setup = crowded_bench(0);
   change(setup);
@@ -291,7 +339,7 @@ void every_kind_of_run_fits_in_its_budget() {
 
 template <class Run>
 concept lends_memory = requires { std::declval<Run>().events(); } || requires { std::declval<Run>().crossings(); } ||
-                       requires { std::declval<Run>().panels(); } ||
+                       requires { std::declval<Run>().panels(); } || requires { std::declval<Run>().checks(); } ||
                        std::is_reference_v<decltype(std::declval<Run>().counts())>;
 
 // A temporary is gone before a loop over its results begins, so it mustn't lend any of them.
@@ -306,12 +354,13 @@ void a_run_that_was_moved_from_is_empty() {
 // However runs are passed around, each shows the results that it owns, and no others.
 void a_run_shows_only_what_it_owns() {
   const auto summary = [](const cosmic::Run &run) {
-    return std::array<std::size_t, 4>{run.events().size(), run.crossings().size(), run.panels().size(),
-                                      std::size_t(run.counts().real)};
+    return std::array<std::size_t, 5>{run.events().size(), run.crossings().size(), run.panels().size(),
+                                      run.checks().size(), std::size_t(run.counts().real)};
   };
   const auto short_run = [](std::uint64_t seed) {
     cosmic::Setup setup = crowded_bench(seed);
     setup.duration = 100us;
+    setup.checks.resize(1 + seed % 3, {1, -5ns, 5ns});
     return cosmic::Run(setup);
   };
 
@@ -362,6 +411,8 @@ int main() {
   every_setting_reaches_the_library();
   settings_that_are_left_out_mean_a_perfect_bench();
   a_time_is_rounded_to_the_nearest_picosecond();
+  readings_agree_with_the_readout();
+  a_gate_is_rounded_to_the_nearest_picosecond();
   a_bad_setup_throws();
   a_bad_check_throws();
   only_the_results_take_memory();
