@@ -66,7 +66,16 @@ Panels are thin, level rectangles. Particles come one at a time, in straight lin
 
 Times are whole picoseconds, so a run can last up to 100 days, and a delay or a window up to an hour. One core handles about ten million pulses a second, so a day of the caller's bench takes 20 seconds. With many panels each pulse takes longer, by about four times with 100 of them.
 
-A run keeps its results, and otherwise only the pulses that are in a cable or a window. For the results, allow a megabyte, plus 200 bytes for each crossing (recorded or missed), 200 for each event, and 70 for each firing that an event holds. `Run` takes a memory limit as its second argument, and has none unless you give one.
+A run keeps its results, and otherwise only the pulses that a cable, a window or a gate can still need. `Run` takes a memory limit as its second argument, and has none unless you give one. Allow a megabyte, and:
+
+| For each | Bytes |
+|-|-|
+| Crossing, recorded or missed | 200 |
+| Event | 200, and 70 for each firing that it holds |
+| Check | 4,000, and 200 for each event |
+| Pulse that's being held for a check | 100 |
+
+A checked panel's firings are held for as long as its earliest gate opens before an event, and a particle's pulse there is held until its pulses in the required panels have arrived. That's next to nothing unless a gate opens very early or the trigger is very late. But a gate that opens an hour early, on a panel that fires 1,000 times a second, needs 360 megabytes.
 
 ## What's proved
 A setup is refused if it's outside the limits, and for no other reason. The rest holds for every run that returns.

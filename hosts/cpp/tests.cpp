@@ -306,7 +306,8 @@ void only_the_results_take_memory() {
 std::size_t memory_budget(const cosmic::Run &run) {
   std::size_t firings = 0;
   for (const cosmic_Event &event : run.events()) firings += event.firings.size + event.other_firings.size;
-  return megabyte + 200 * run.crossings().size() + 200 * run.events().size() + 70 * firings;
+  return megabyte + 200 * run.crossings().size() + 200 * run.events().size() + 70 * firings +
+         run.checks().size() * (4000 + 200 * run.events().size());
 }
 
 void a_slow_recorder_fits_in_its_budget() {
@@ -333,6 +334,61 @@ void every_kind_of_run_fits_in_its_budget() {
     for (int tenths = 10; tenths <= 20; tenths++) {
       setup.duration = tenths * 100ms;
       EXPECT(fits_in(memory_budget(cosmic::Run(setup)), setup));
+    }
+  }
+}
+
+// A check costs the most when it's its panel's only one, and the most for each event when there are few.
+void checks_fit_in_their_budget() {
+  const cosmic::Panel quiet = {.width = 1, .length = 1};
+  struct Bench {
+    int panels, checks;
+    cosmic::Time duration;
+  };
+  for (const Bench &bench : {Bench{1, 1, 100s}, {1, 100, 5s}, {50, 50, 5s}, {1, 5000, 30ms}, {500, 500, 30ms}}) {
+    cosmic::Setup setup = {.panels = std::vector(1 + bench.panels, quiet), .rule = {{0}, 0ns}};
+    for (int index = 1; index <= bench.panels; index++) setup.panels[index].cable_delay = 1ns;
+    for (int index = 0; index < bench.checks; index++) setup.checks.push_back({1 + index % bench.panels, 0ns, 1ns});
+    for (int tenths = 10; tenths <= 20; tenths += 2) {
+      setup.duration = bench.duration * tenths / 10;
+      EXPECT(fits_in(memory_budget(cosmic::Run(setup)), setup));
+    }
+  }
+}
+
+void checks_keep_only_what_a_gate_can_need() {
+  const cosmic::Panel quiet = {.width = 1, .length = 1};
+  const cosmic::Panel noisy = {.width = 1, .length = 1, .noise_rate = 10'000};
+
+  // A million firings go by, with a few events or none. Only the quiet panel's gate looks far back.
+  for (double flux : {0, 1}) {
+    EXPECT(fits_in(megabyte, {.panels = {quiet, noisy, quiet}, .rule = {{0}, 0ns}, .flux = flux, .duration = 100s,
+                              .checks = {{1, -1ms, 1h}, {1, 0s, 1h}, {1, 1h, 1h}, {2, -1h, 1h}}}));
+  }
+
+  // Nearly all of 100,000 crossings are missed, and checks of ten panels keep nothing for those.
+  cosmic::Setup busy = {.panels = std::vector(11, quiet), .rule = {{0}, 0ns}, .dead_time = 1min, .duration = 10min};
+  busy.panels[0].cable_delay = 1us;
+  for (int panel = 1; panel <= 10; panel++) busy.checks.push_back({panel, -1us, 1us});
+  EXPECT(fits_in(memory_budget(cosmic::Run(busy)), busy));
+}
+
+// Each of these has to hold all of its checked panels' pulses, for which README.md allows 100 bytes each.
+void pulses_that_checks_hold_fit_in_their_budget() {
+  const cosmic::Panel quiet = {.width = 1, .length = 1};
+  const cosmic::Panel noisy = {.width = 1, .length = 1, .noise_rate = 100'000};
+  const cosmic::Setup early_gate = {.panels = {quiet, noisy}, .rule = {{0}, 0ns}, .checks = {{1, -1h, 0s}}};
+  cosmic::Setup late_trigger = {.panels = std::vector(21, quiet), .rule = {{0}, 0ns}, .dead_time = 1h, .flux = 5000};
+  late_trigger.panels[0].cable_delay = 1h;
+  for (int panel = 1; panel <= 20; panel++) late_trigger.checks.push_back({panel, 0s, 0s});
+
+  for (cosmic::Setup setup : {early_gate, late_trigger}) {
+    for (int tenths = 10; tenths <= 20; tenths++) {
+      setup.duration = tenths * 100ms;
+      const cosmic::Run run(setup);
+      std::size_t held = 0;
+      for (const cosmic::Check &check : setup.checks) held += run.panels()[check.panel].pulses;
+      EXPECT(fits_in(memory_budget(run) + 100 * held, setup));
     }
   }
 }
@@ -418,6 +474,9 @@ int main() {
   only_the_results_take_memory();
   every_kind_of_run_fits_in_its_budget();
   a_slow_recorder_fits_in_its_budget();
+  checks_fit_in_their_budget();
+  checks_keep_only_what_a_gate_can_need();
+  pulses_that_checks_hold_fit_in_their_budget();
   a_run_shows_only_what_it_owns();
   a_run_that_was_moved_from_is_empty();
   threads_get_the_same_runs();
