@@ -39,6 +39,33 @@ echo "$table" | awk '
   }
   END { exit !(repeats && !grew && narrowest > 1000 && reading > 86.5 && reading < 93) }'
 
+# An hour's table ends with the middle panel's totals in each gate, and its true efficiency.
+hour=$(dist/panel_check)
+echo "$hour" | grep -q '^Events  *6323$'
+test "$(echo "$hour" | sed -n '/^Middle panel/,$p')" = "\
+Middle panel, from -30 ns to 30 ns
+  accident                        147
+  went past                         0
+  no pulse                        617
+  out of the gate                   0
+  piled up                          0
+  seen                           5559
+  fired                          5560
+  fired by chance                   1
+
+Middle panel, from -2 ns to 2 ns
+  accident                        147
+  went past                         0
+  no pulse                        617
+  out of the gate                2210
+  piled up                          0
+  seen                           3349
+  fired                          3349
+  fired by chance                   0
+
+Its true efficiency is 5559 of 6176, or 90.0%"
+test "$(dist/panel_check 0 | tail -n 1)" = "Its true efficiency is 0 of 0"
+
 refuses() {
   status=0
   message=$(dist/panel_check "$1" 2>&1) || status=$?

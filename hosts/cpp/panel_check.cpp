@@ -29,6 +29,7 @@ cosmic::Setup workshop_bench(cosmic::Time duration) {
       .seed = 1,
   };
   setup.panels[middle].efficiency = 0.9;
+  setup.checks = {{middle, -30ns, 30ns}, {middle, -2ns, 2ns}};
   return setup;
 }
 
@@ -73,6 +74,7 @@ void plot_time_differences(const cosmic::Run &run) {
 
 // The seed stays the same, so each window is tried on the same pulses.
 void scan_windows(cosmic::Setup setup) {
+  setup.checks.clear();
   std::puts("\n  Window     Real  Accidents  Out of window  The 90% panel reads");
   for (int nanoseconds : {5, 10, 30, 100, 1000}) {
     setup.rule.window = nanoseconds * 1ns;
@@ -83,6 +85,27 @@ void scan_windows(cosmic::Setup setup) {
     if (!run.events().empty()) std::printf(" %19.1f%%", apparent_efficiency(run));
     std::puts("");
   }
+}
+
+void print_check(const cosmic::Check &check, const cosmic_CheckTotals &totals) {
+  std::printf("\nMiddle panel, from %g ns to %g ns\n", check.opens / 1ns, check.closes / 1ns);
+  print_count("  accident", totals.accident);
+  print_count("  went past", totals.went_past);
+  print_count("  no pulse", totals.no_pulse);
+  print_count("  out of the gate", totals.out_of_gate);
+  print_count("  piled up", totals.piled_up);
+  print_count("  seen", totals.seen);
+  print_count("  fired", totals.fired);
+  print_count("  fired by chance", totals.by_chance);
+}
+
+// Any gate gives the same answer, since a pulse counts wherever it fell.
+void print_true_efficiency(const cosmic_CheckTotals &totals) {
+  const std::int64_t pulsed = totals.out_of_gate + totals.piled_up + totals.seen;
+  const std::int64_t crossed = pulsed + totals.no_pulse;
+  std::printf("\nIts true efficiency is %" PRId64 " of %" PRId64, pulsed, crossed);
+  if (crossed > 0) std::printf(", or %.1f%%", 100.0 * pulsed / crossed);
+  std::puts("");
 }
 
 }  // namespace
@@ -101,6 +124,8 @@ int main(int argc, char **argv) {
     print_counts(run);
     plot_time_differences(run);
     scan_windows(setup);
+    for (std::size_t i = 0; i < setup.checks.size(); i++) print_check(setup.checks[i], run.checks()[i].totals);
+    print_true_efficiency(run.checks()[0].totals);
     if (std::fflush(stdout) != 0 || std::ferror(stdout)) throw std::runtime_error("couldn't write the results");
   } catch (const std::exception &error) {
     std::fprintf(stderr, "panel_check: %s\n", error.what());
