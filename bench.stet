@@ -1,15 +1,16 @@
 // Wires the electronics together, and tells the ledger what they do with each particle's pulses.
 
-import ./checker { Checker }
+import ./checker { Checker, follows, has_totals, keeps_outcomes }
 import ./coincidence { Coincidence, Trigger, meets_rule, needs_last }
 import ./discriminator { Discriminator }
 import ./expected { Due, after_offer, triggers_in }
+import ./gates { times_of }
 import ./ledger { Ledger, Outcome }
 import ./recorder { Recorder, Truth }
 import ./report {
   Counts, PanelCounts, Report, adds_up, agree, gives_credit, is_truthful, outcomes_of, tallies,
 }
-import ./setup { Panel, Setup }
+import ./setup { Panel, Setup, makes_sense }
 import ./source { Arrival, Pulse }
 
 pub type Bench {
@@ -47,6 +48,11 @@ pub spec fn Bench.is_up_to_date(self) -> Bool {
     )
 }
 
+// The same, of the checker. It stands apart, since nothing above depends on it.
+pub spec fn Bench.is_checked(self) -> Bool {
+  @checker.has_seen(@setup, @pulses, times_of(@recorder.events), @ledger.outcomes)
+}
+
 spec fn are_up_to_date(discriminators: [Discriminator], pulses: [Pulse], panels: [Panel]) -> Bool {
   firings = expected.firings_of(pulses, panels)
   discriminators.size == panels.size and every index, discriminator in discriminators {
@@ -58,6 +64,7 @@ spec fn are_up_to_date(discriminators: [Discriminator], pulses: [Pulse], panels:
 // The setup has to have passed its check.
 pub fn Bench.new(setup: Setup) -> Bench {
   claim result.is_up_to_date()
+  claim if makes_sense(setup) { result.is_checked() }
 
   Bench {
     discriminators: setup.panels.map(panel => Discriminator.new(panel.pulse_width)),
@@ -79,7 +86,7 @@ pub fn Bench.receive(edit self, arrival: Arrival) {
   claim @pulses == old @pulses + if arrival is :pulse(pulse) { [pulse] } else { [] }
   claim if (old self).is_up_to_date()
       and (arrival is not :pulse(pulse) or (old @pulses).all(each => each.time <= pulse.time)) {
-    @is_up_to_date()
+    @is_up_to_date() and if (old self).is_checked() { @is_checked() }
   }
 
   match arrival {
@@ -94,7 +101,16 @@ fn Bench.receive_pulse(edit self, pulse: Pulse) {
     @is_up_to_date()
   }
 
+  claim if (old self).is_up_to_date()
+      and (old self).is_checked()
+      and (old @pulses).all(each => each.time <= pulse.time) {
+    @is_checked()
+  }
+
   spec was_ready = @is_up_to_date() and @pulses.all(each => each.time <= pulse.time)
+  spec was_checked = was_ready and @is_checked()
+  spec times = times_of(@recorder.events)
+  spec outcomes = @ledger.outcomes
   spec earlier = @pulses
   spec firings = expected.required_firings(@pulses, @setup)
   @pulses = proof_only(@pulses + [pulse])
@@ -110,13 +126,37 @@ fn Bench.receive_pulse(edit self, pulse: Pulse) {
       == firings + if fires and @setup.rule.required.has(pulse.panel) { [pulse] } else { [] }
   }
 
+  prove if was_ready { follows(pulse, fires, earlier, @setup.panels) } by {
+    expected.firings_are_pulses(earlier, @setup.panels)
+  }
+
   if not @coincidence.rule.required.has(pulse.panel) {
     if fires { @recorder.read_out(pulse) }
-    @checker.add(pulse, fires, @recorder.events, @ledger.outcomes)
+    prove times_of(@recorder.events) == times
+    prove if was_checked {
+      @checker.has_seen(@setup, earlier, times_of(@recorder.events), @ledger.outcomes)
+    }
+
+    @checker.add(pulse, fires, @recorder.events, @ledger.outcomes, @setup, proof_only(earlier))
+    prove if was_checked { @is_checked() }
   } else if not fires {
     @ledger.lose_pulse(pulse.origin, :piled_up)
   } else if @coincidence.add(pulse) is some(trigger) {
     @receive_trigger(trigger, truth_of(trigger.firings, @coincidence.rule.required))
+  }
+
+  prove if was_checked and @setup.rule.required.has(pulse.panel) { @is_checked() } by {
+    checker.outcomes_can_come(@checker, @setup, earlier, times, outcomes, @ledger.outcomes)
+    checker.required_pulse_can_come(
+      @checker,
+      @setup,
+      earlier,
+      pulse,
+      fires,
+      times,
+      times_of(@recorder.events),
+      @ledger.outcomes,
+    )
   }
 }
 
@@ -131,6 +171,10 @@ fn Bench.receive_trigger(edit self, trigger: Trigger, truth: Truth) {
     == after_offer(triggers_in(old @recorder.events), due, @recorder.dead_time)
   claim @recorder.events.size + @recorder.ignored_triggers
     == old @recorder.events.size + old @recorder.ignored_triggers + 1
+
+  claim times_of(@recorder.events) == times_of(old @recorder.events)
+    or times_of(@recorder.events) == times_of(old @recorder.events) + [trigger.time]
+  claim keeps_outcomes(old @ledger.outcomes, @ledger.outcomes)
 
   event = @recorder.offer(trigger, truth)
   if truth is :real(crossing) {
@@ -170,12 +214,24 @@ pub fn Bench.finish(take self) -> Report {
   claim adds_up(result) and tallies(result)
   claim identical(result.crossings.map(crossing => crossing.track), old @ledger.tracks)
 
+  claim result.checks.all(each => has_totals(each))
+  claim if (old self).is_checked() {
+    expected.are_results_of(
+      result.checks,
+      old @setup.checks,
+      result.events,
+      old @ledger.tracks,
+      old @pulses,
+      old @setup.panels,
+    )
+  }
+
   crossings = @ledger.close()
   counts = Counts.of(@recorder.events, crossings, @recorder.ignored_triggers)
   panels = @discriminators.map(discriminator => {
     PanelCounts { pulses: discriminator.pulse_count, firings: discriminator.firing_count }
   })
 
-  checks = @checker.finish(@recorder.events, @ledger)
+  checks = @checker.finish(@recorder.events, @ledger, @setup, @pulses)
   Report { events: @recorder.events, crossings, counts, panels, checks }
 }

@@ -1,13 +1,17 @@
 // Carries out a setup's checks. It only watches, so nothing else on the bench depends on it.
 
+part proofs/checker
+
 import hint
-import ./gates { Gates }
+import ./expected { are_results_of, firings_of, is_result_of, reading_for, verdict_for }
+import ./gates { Gates, are_rising, first_in_gate, times_of }
+import ./report { agree }
 import ./ledger { Ledger, Outcome }
 import ./recorder { Event }
-import ./setup { Check, Panel, Setup }
+import ./setup { Check, Panel, Setup, makes_sense }
 import ./sky { Track }
 import ./source { Pulse }
-import ./witness { OwnPulse, Witness }
+import ./witness { OwnPulse, Witness, are_filed }
 
 // Why an event's particle did or didn't fire a checked panel in its gate. It's the first that fits.
 pub type Verdict =
@@ -47,6 +51,36 @@ pub data CheckTotals {
   by_chance: Size,
 }
 
+// Each total is of the events that its name says, and each event is in one verdict's total.
+pub spec fn has_totals(result: CheckResult) -> Bool {
+  CheckResult { readings, verdicts, totals } = result
+  readings.size == verdicts.size
+    and (every verdict: Verdict {
+      total_for(totals, verdict) == verdicts.count(each => each == verdict)
+    })
+    and totals.accident
+        + totals.went_past
+        + totals.no_pulse
+        + totals.out_of_gate
+        + totals.piled_up
+        + totals.seen
+      == verdicts.size
+    and totals.fired == readings.count(reading => reading is not none)
+    and totals.by_chance == range_list(0, readings.size)
+      .count(index => readings[index] is not none and verdicts[index] != :seen)
+}
+
+spec fn total_for(totals: CheckTotals, verdict: Verdict) -> Int {
+  match verdict {
+    :accident => totals.accident
+    :went_past => totals.went_past
+    :no_pulse => totals.no_pulse
+    :out_of_gate => totals.out_of_gate
+    :piled_up => totals.piled_up
+    :seen => totals.seen
+  }
+}
+
 // What's kept for a panel that has checks.
 type Watch { panel: Panel, gates: Gates, witness: Witness }
 
@@ -57,6 +91,8 @@ pub type Checker {
 }
 
 pub fn Checker.new(setup: Setup) -> Checker {
+  claim if makes_sense(setup) { result.has_seen(setup, [], [], []) }
+
   watches = List.filled_by(setup.panels.size, index => {
     checks = setup.checks.filter(check => check.panel == index)
     if checks.is_empty() { return none }
@@ -68,11 +104,38 @@ pub fn Checker.new(setup: Setup) -> Checker {
 }
 
 // Takes the next pulse of a panel that isn't required, and whether it fired the panel.
-pub fn Checker.add(edit self, pulse: Pulse, fires: Bool, events: [Event], outcomes: [Outcome?]) {
+pub fn Checker.add(
+  edit self,
+  pulse: Pulse,
+  fires: Bool,
+  events: [Event],
+  outcomes: [Outcome?],
+  setup: ProofOnly<Setup>,
+  earlier: ProofOnly<List<Pulse>>,
+) {
+  claim if (old self).has_seen(setup, earlier, times_of(events), outcomes)
+      and follows(pulse, fires, earlier, setup.panels) {
+    @has_seen(setup, earlier + [pulse], times_of(events), outcomes)
+  }
+
   if edit @watches[pulse.panel] is some(watch) { watch.add(pulse, fires, events, outcomes) }
 }
 
 fn Watch.add(edit self, pulse: Pulse, fires: Bool, events: [Event], outcomes: [Outcome?]) {
+  claim identical(@panel, old @panel) and @gates.checks() == (old @gates).checks()
+  claim every pulses: [Pulse], firings: [Pulse] {
+    if (old self).has_seen(pulse.panel, pulses, firings, times_of(events), outcomes)
+        and firings.all(each => each.time <= pulse.time) {
+      @has_seen(
+        pulse.panel,
+        pulses + [pulse],
+        firings + if fires { [pulse] } else { [] },
+        times_of(events),
+        outcomes,
+      )
+    }
+  }
+
   hint.no_inline()  // In the bench's loop, this would slow a run that has no checks.
 
   if fires { @gates.add(pulse, events) }
@@ -82,15 +145,75 @@ fn Watch.add(edit self, pulse: Pulse, fires: Bool, events: [Event], outcomes: [O
 }
 
 // Call this once every pulse has arrived.
-pub fn Checker.finish(take self, events: [Event], ledger: Ledger) -> List<CheckResult> {
+pub fn Checker.finish(
+  take self,
+  events: [Event],
+  ledger: Ledger,
+  setup: ProofOnly<Setup>,
+  pulses: ProofOnly<List<Pulse>>,
+) -> List<CheckResult> {
+  spec is_ready = (old self).has_seen(setup, pulses, times_of(events), ledger.outcomes)
+    and is_closed(events, ledger.outcomes)
+
+  claim result.all(each => has_totals(each))
+  claim if is_ready {
+    are_results_of(result, setup.checks, events, ledger.tracks, pulses, setup.panels)
+  }
+
+  Checker { checks, watches } = take self
   var by_panel = List<List<CheckResult>>()
-  for watch in take @watches {
-    by_panel.push(if take watch is some(boxed) { boxed.value.finish(events, ledger) } else { [] })
+  for panel, watch in take watches {
+    invariant by_panel.size == panel and by_panel.all(found => found.all(each => has_totals(each)))
+    invariant if is_ready {
+      every index, found in by_panel {
+        are_results_of(
+          found,
+          checks_of(setup.checks, index),
+          events,
+          ledger.tracks,
+          pulses,
+          setup.panels,
+        )
+      }
+    }
+
+    by_panel.push(match take watch {
+      some(boxed) => boxed.value.finish(events, ledger, proof_only(panel), setup, pulses)
+      none => []
+    })
   }
 
   // Each panel's results are in the order of its checks.
   var results = List<CheckResult>()
-  for check in reverse @checks {
+  for at, check in reverse checks {
+    invariant by_panel.all(found => found.all(each => has_totals(each)))
+    invariant results.size == checks.size - at and results.all(each => has_totals(each))
+    invariant if is_ready {
+      every index, found in by_panel {
+        are_results_of(
+          found,
+          checks_of(checks[..at], index),
+          events,
+          ledger.tracks,
+          pulses,
+          setup.panels,
+        )
+      }
+    }
+
+    invariant if is_ready {
+      every index, found in results {
+        is_result_of(
+          found,
+          checks[checks.size - 1 - index],
+          events,
+          ledger.tracks,
+          pulses,
+          setup.panels,
+        )
+      }
+    }
+
     results.push(by_panel[check.panel].pop() else panic("each check has a result"))
   }
 
@@ -98,13 +221,74 @@ pub fn Checker.finish(take self, events: [Event], ledger: Ledger) -> List<CheckR
   results
 }
 
-fn Watch.finish(take self, events: [Event], ledger: Ledger) -> List<CheckResult> {
+fn Watch.finish(
+  take self,
+  events: [Event],
+  ledger: Ledger,
+  panel: ProofOnly<Int>,
+  setup: ProofOnly<Setup>,
+  pulses: ProofOnly<List<Pulse>>,
+) -> List<CheckResult> {
+  spec watch = old self
+  spec firings = firings_of(pulses, setup.panels)
+  spec is_ready = watch.is_for(panel, setup)
+    and watch.has_seen(panel, pulses, firings, times_of(events), ledger.outcomes)
+    and is_closed(events, ledger.outcomes)
+
+  claim result.all(each => has_totals(each))
+  claim if is_ready {
+    are_results_of(result, watch.gates.checks(), events, ledger.tracks, pulses, setup.panels)
+  }
+
   own_pulses = @witness.finish(events.size, ledger.outcomes)
   var results = List<CheckResult>()
-  for series in take @gates.finish(events) {
+  for at, series in take @gates.finish(events) {
+    invariant results.size == at and results.all(each => has_totals(each))
+    invariant if is_ready {
+      are_results_of(
+        results,
+        watch.gates.checks()[..at],
+        events,
+        ledger.tracks,
+        pulses,
+        setup.panels,
+      )
+    }
+
     verdicts = List.filled_by(events.size, index => {
       verdict_of(events[index], own_pulses[index], series.check, @panel, ledger.tracks)
     })
+
+    prove if is_ready {
+      series.check == watch.gates.checks()[at] and series.check.panel == panel
+    }
+
+    prove every event in events {
+      reading_for(event, series.check, firings) == first_in_gate(
+        firings.filter(firing => firing.panel == series.check.panel),
+        series.check,
+        event.time,
+      )
+    } by {
+      reading_is_right(event, series.check, firings)
+    }
+
+    prove every index, event in events {
+      if is_ready {
+        verdicts[index] == verdict_for(event, series.check, ledger.tracks, pulses, setup.panels)
+      }
+    } by {
+      own_pulse_is_right(
+        own_pulses,
+        watch.witness.pulses(),
+        events,
+        index,
+        ledger.outcomes,
+        panel,
+        pulses,
+        firings,
+      )
+    }
 
     totals = CheckTotals.of(series.readings, verdicts)
     results.push(CheckResult { readings: take series.readings, verdicts, totals })
@@ -127,6 +311,10 @@ fn verdict_of(
 }
 
 fn CheckTotals.of(readings: [Pulse?], verdicts: [Verdict]) -> CheckTotals {
+  require readings.size == verdicts.size
+
+  claim has_totals(CheckResult { readings, verdicts, totals: result })
+
   var by_chance: Size = 0
   for index, reading in readings {
     if reading is not none and verdicts[index] != :seen { by_chance += 1 }

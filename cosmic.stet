@@ -1,8 +1,11 @@
 // Sends simulated cosmic particles through stacked detector panels.
 
 import ./bench { Bench }
+import ./checker { has_totals }
 import ./coincidence { is_in_order, meets_rule }
-import ./expected { has_singles, misses_nothing, records_all, required_firings, triggers_of }
+import ./expected {
+  are_results_of, has_singles, misses_nothing, records_all, required_firings, triggers_of,
+}
 import ./recorder { are_apart }
 import ./report { Report, adds_up, agree, gives_credit, is_truthful, outcomes_of, tallies }
 import ./setup { Setup, Problem, makes_sense }
@@ -69,6 +72,23 @@ export fn run(setup: Setup) -> Report fails Problem {
     }
   }
 
+  // For each check, each event has one reading and one verdict. The reading is the panel's first
+  // firing in the gate, and the verdict is `seen` exactly when its own particle fired it there.
+  claim if succeeds {
+    tracks = result.crossings.map(crossing => crossing.track)
+    are_results_of(
+      result.checks,
+      setup.checks,
+      result.events,
+      tracks,
+      delivered_pulses(),
+      setup.panels,
+    )
+  }
+
+  // Each check's totals match its verdicts and readings.
+  claim if succeeds { result.checks.all(each => has_totals(each)) }
+
   setup.check()
 
   var bench = Bench.new(setup)
@@ -84,7 +104,7 @@ export fn run(setup: Setup) -> Report fails Problem {
     invariant identical(bench.ledger.tracks, drawn_crossings(panels, setup.rule.required))
     invariant identical(bench.setup, setup) and bench.pulses == delivered_pulses()
     invariant every pulse in bench.pulses { _rest.is_past(pulse.time) }
-    invariant is_in_order(bench.pulses) and bench.is_up_to_date()
+    invariant is_in_order(bench.pulses) and bench.is_up_to_date() and bench.is_checked()
 
     bench.receive(arrival)
   }

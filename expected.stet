@@ -3,10 +3,12 @@
 
 part proofs/expected
 
+import ./checker { CheckResult, Verdict }
 import ./coincidence { is_in_order, joined, meets_rule }
 import ./recorder { Event }
 import ./report { PanelCounts }
-import ./setup { Panel, Rule, Setup }
+import ./setup { Check, Panel, Rule, Setup }
+import ./sky { Track }
 import ./source { Pulse }
 
 // A trigger that's due, with the firings that it uses.
@@ -77,5 +79,75 @@ pub spec fn misses_nothing(events: [Event], firings: [Pulse], rule: Rule, dead_t
         firing.time - rule.window - dead_time <= event.time <= firing.time
       }
     }
+  }
+}
+
+pub spec fn is_in_gate(pulse: Pulse, check: Check, event: Event) -> Bool {
+  pulse.panel == check.panel and check.opens <= pulse.time - event.time <= check.closes
+}
+
+// The reading is the panel's first firing in the gate, and is none only if it didn't fire there.
+pub spec fn reading_for(event: Event, check: Check, firings: [Pulse]) -> Pulse? {
+  firings.first_where(firing => is_in_gate(firing, check, event))
+}
+
+// This starts from `seen`, so that nothing but the particle's own firing in the gate decides that.
+pub spec fn verdict_for(
+  event: Event,
+  check: Check,
+  tracks: [Track],
+  pulses: [Pulse],
+  panels: [Panel],
+) -> Verdict {
+  :real(crossing) = event.truth else return :accident
+  firings = firings_of(pulses, panels)
+  if firings.any(
+    firing => firing.origin == :crossing(crossing) and is_in_gate(firing, check, event)
+  ) {
+    :seen
+  } else if pulses.any(
+    pulse => pulse.origin == :crossing(crossing) and is_in_gate(pulse, check, event)
+  ) {
+    :piled_up
+  } else if pulses.any(
+    pulse => pulse.origin == :crossing(crossing) and pulse.panel == check.panel
+  ) {
+    :out_of_gate
+  } else if tracks.get(crossing) is some(track)
+      and panels.get(check.panel) is some(panel)
+      and track.crosses(panel) {
+    :no_pulse
+  } else {
+    :went_past
+  }
+}
+
+// Each event has one reading and one verdict, and they're the right ones.
+pub spec fn is_result_of(
+  result: CheckResult,
+  check: Check,
+  events: [Event],
+  tracks: [Track],
+  pulses: [Pulse],
+  panels: [Panel],
+) -> Bool {
+  result.readings.size == events.size
+    and result.verdicts.size == events.size
+    and every index, event in events {
+      result.readings[index] == reading_for(event, check, firings_of(pulses, panels))
+        and result.verdicts[index] == verdict_for(event, check, tracks, pulses, panels)
+    }
+}
+
+pub spec fn are_results_of(
+  results: [CheckResult],
+  checks: [Check],
+  events: [Event],
+  tracks: [Track],
+  pulses: [Pulse],
+  panels: [Panel],
+) -> Bool {
+  results.size == checks.size and every index, check in checks {
+    is_result_of(results[index], check, events, tracks, pulses, panels)
   }
 }

@@ -101,8 +101,8 @@ pub fn Source.new(setup: Setup) -> Source {
 // A source doesn't keep the widths, so nothing that it does later can depend on them.
 fn without_pulse_width(panel: Panel) -> Panel { Panel { ..panel, pulse_width: 0 } }
 
-// The window, the dead time and the pulse widths don't change a seed's pulses, since they don't
-// change the source at all.
+// The window, the dead time, the pulse widths and the checks don't change a seed's pulses, since
+// they don't change the source at all.
 pub proof fn electronics_leave_the_source_alone(a: Setup, b: Setup) {
   require makes_sense(a) and makes_sense(b)
   require a.rule.required == b.rule.required and a.duration == b.duration and a.seed == b.seed

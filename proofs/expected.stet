@@ -105,3 +105,9 @@ proof fn coincidence_has_trigger(firings: [Pulse], index: Int, rule: Rule) {
     }
   }
 }
+
+pub proof fn firings_are_pulses(pulses: [Pulse], panels: [Panel]) {
+  claim every firing in firings_of(pulses, panels) { pulses.has(firing) }
+
+  if pulses.size > 0 { firings_are_pulses(pulses[..pulses.size - 1], panels) }
+}
