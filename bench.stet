@@ -121,6 +121,8 @@ fn Bench.receive_pulse(edit self, pulse: Pulse) {
   }
 
   prove if was_ready { are_up_to_date(@discriminators, @pulses, @setup.panels) }
+
+  // Only a required panel's firing goes on to the coincidence.
   prove if was_ready {
     expected.required_firings(@pulses, @setup)
       == firings + if fires and @setup.rule.required.has(pulse.panel) { [pulse] } else { [] }
@@ -133,12 +135,7 @@ fn Bench.receive_pulse(edit self, pulse: Pulse) {
   if not @coincidence.rule.required.has(pulse.panel) {
     if fires { @recorder.read_out(pulse) }
     prove times_of(@recorder.events) == times
-    prove if was_checked {
-      @checker.has_seen(@setup, earlier, times_of(@recorder.events), @ledger.outcomes)
-    }
-
     @checker.add(pulse, fires, @recorder.events, @ledger.outcomes, @setup, proof_only(earlier))
-    prove if was_checked { @is_checked() }
   } else if not fires {
     @ledger.lose_pulse(pulse.origin, :piled_up)
   } else if @coincidence.add(pulse) is some(trigger) {

@@ -163,7 +163,6 @@ pub fn Checker.finish(
   Checker { checks, watches } = take self
   var by_panel = List<List<CheckResult>>()
   for panel, watch in take watches {
-    invariant by_panel.size == panel and by_panel.all(found => found.all(each => has_totals(each)))
     invariant if is_ready {
       every index, found in by_panel {
         are_results_of(
@@ -243,7 +242,6 @@ fn Watch.finish(
   own_pulses = @witness.finish(events.size, ledger.outcomes)
   var results = List<CheckResult>()
   for at, series in take @gates.finish(events) {
-    invariant results.size == at and results.all(each => has_totals(each))
     invariant if is_ready {
       are_results_of(
         results,

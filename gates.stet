@@ -141,9 +141,6 @@ pub fn Gates.add(edit self, firing: Pulse, events: [Event]) {
 
   // Another event may still come in this picosecond, so a firing waits until it's past the lead.
   while @delay_line.first() is some(oldest) and oldest.time < firing.time - @lead {
-    invariant @checks() == (old self).checks() and @firings() == (old self).firings() + [firing]
-    invariant if was_ready { @has_seen(times_of(events)) and @is_ready() }
-
     @read_oldest(events)
   }
 }

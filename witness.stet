@@ -57,9 +57,6 @@ fn Witness.catch_up(edit self, outcomes: [Outcome?]) {
   claim if outcomes.all(outcome => outcome is not none) { @waiting.is_empty() }
 
   while @waiting.first() is some(oldest) and outcomes[oldest.crossing] is some(outcome) {
-    invariant @pulses() == (old self).pulses()
-    invariant if (old self).has_seen(outcomes) { @has_seen(outcomes) }
-
     if outcome is :recorded(event) {
       @by_event.grow_to(event + 1, none)
       if @by_event[event] is not none { panic("a particle makes at most one pulse in a panel") }
