@@ -49,9 +49,10 @@ int main() {
 
 [cosmic.hpp](hosts/cpp/cosmic.hpp) has the C++ interface, and the generated dist/c/cosmic.h describes every field. The lists point into the `Run`, so give it a name and keep it while you read them. A run gives:
 
-- `events()`, which is what the recorder kept. Each event is real or an accident, and has the firings that triggered it. It also has the other panels' firings within a window on either side, for checking a panel that isn't in the rule. Each firing says what made it.
+- `events()`, which is what the recorder kept. Each event is real or an accident, and has the firings that triggered it. It also has the other panels' firings within a window on either side. Each firing says what made it.
 - `crossings()`, with the track of each particle that crossed all of the required panels, and either its event or why it was missed.
 - `counts()`, with the totals, and `panels()`, with each panel's singles.
+- `checks()`, with what each of the setup's checks found, as described below.
 
 | A particle is missed as | When |
 |-|-|
@@ -61,10 +62,44 @@ int main() {
 | `preempted` | Another trigger used one of its firings before the rest had come |
 | `recorder_busy` | It made a trigger during the dead time |
 
+## Check a panel
+A check names a panel outside the rule, and gives it a gate of its own around each recorded event. The gate's ends are measured from the event's time. Both are included, and either may be negative. A panel may have many checks, so one run can scan its delay:
+
+```cpp
+cosmic::Panel candidate = bottom;
+candidate.z = 0.25;
+candidate.cable_delay = 60ns;
+
+cosmic::Setup setup = {.panels = {top, bottom, candidate},
+                       .rule = {.required = {0, 1}, .window = 30ns},
+                       .duration = 10min};
+for (auto opens = 0ns; opens < 100ns; opens += 10ns) {
+  setup.checks.push_back({.panel = 2, .opens = opens, .closes = opens + 10ns});
+}
+
+const cosmic::Run scan(setup);
+for (const cosmic_CheckResult &check : scan.checks()) {
+  std::cout << check.totals.fired << " fired, " << check.totals.out_of_gate << " out of the gate\n";
+}
+```
+
+The results are in the order of the checks. For event `i`, `cosmic::readings(check)[i]` is what a real bench would see: the panel's first firing in the gate, with its time and what made it, or none. `cosmic::verdicts(check)[i]` is the truth, and is the first of these that fits:
+
+| Verdict | When |
+|-|-|
+| `accident` | The event is an accident |
+| `went_past` | The event's particle didn't cross the panel |
+| `no_pulse` | It crossed, and made no pulse there |
+| `out_of_gate` | Its own pulse arrived outside the gate. An afterpulse isn't its own |
+| `piled_up` | That pulse overlapped an earlier one, so it didn't fire the panel |
+| `seen` | That pulse fired the panel |
+
+`totals` has a count for each verdict, `fired` for the events with a reading, and `by_chance` for those with a reading that aren't `seen`.
+
 ## What it simulates
 Panels are thin, level rectangles. Particles come one at a time, in straight lines, at the speed of light, with an intensity that goes as cos² of the angle from the vertical. The flux is one per square centimeter per minute unless you set it. There are no showers, no scattering and no pulse heights. [NOTES.md](NOTES.md) has the finer rules.
 
-Times are whole picoseconds, so a run can last up to 100 days, and a delay or a window up to an hour. One core handles about ten million pulses a second, so a day of the caller's bench takes 20 seconds. With many panels each pulse takes longer, by about four times with 100 of them.
+Times are whole picoseconds, so a run can last up to 100 days, a delay or a window up to an hour, and a gate's ends can be up to an hour from its event. One core handles about ten million pulses a second, so a day of the caller's bench takes 20 seconds. With many panels each pulse takes longer, by about four times with 100 of them. On the caller's bench, a hundred gates within a microsecond of the event add about a fifth to a run. Gates cost more if the panel fires many times between their openings: a thousand that are spread over two seconds make that run a dozen times as long.
 
 A run keeps its results, and otherwise only the pulses that a cable, a window or a gate can still need. `Run` takes a memory limit as its second argument, and has none unless you give one. Allow a megabyte, and:
 
@@ -92,16 +127,23 @@ A setup is refused if it's outside the limits, and for no other reason. The rest
 - Each count of real events, accidents or misses matches its list. The real events and the misses add up to the number of crossings, and the real events and the accidents to the number of events.
 - Real events and recorded crossings pair off.
 
+**Checks**
+- Each check has one result, in the order given, with one reading and one verdict for each event.
+- An event has a reading exactly when the panel fired in its gate, and the reading is the first such firing.
+- An event is `seen` exactly when it's real and its own particle fired the panel in the gate. The other verdicts follow the table too, except that `went_past` is only given if the particle made no pulse there. That a particle makes none in a panel that it doesn't cross is only tested.
+- Each total matches the verdicts and readings, and the six verdicts' totals add up to the number of events.
+
 **Pulses**
 - They reach the electronics in order of time, and jitter is never over six standard deviations.
 - A run doesn't end while a pulse is still on its way.
-- Two setups that differ only in the window, the dead time or the pulse widths start with identical sources of pulses, so a seed gives them the same pulses.
+- Two setups that differ only in the window, the dead time, the pulse widths or the checks start with identical sources of pulses, so a seed gives them the same pulses.
 
 The proofs start from the tracks and pulses that were drawn. They don't say that those are the right ones, and they take the library's own word for whether a track crosses a panel and for what made a pulse. Nor do they say that a run returns.
 
 ## What's checked in every run
 Some of the proofs rest on these checks. One that failed would stop the run with an exception.
 - A particle that makes a trigger hasn't been counted already, and none is left uncounted. So "counted exactly once" is partly checked and partly proved.
+- A recorded particle makes at most one pulse in a checked panel. The verdicts rest on this.
 - No flight time, wait for an afterpulse, or gap between random times is negative. The order of the pulses rests on this.
 
 ## What's only tested
@@ -109,8 +151,10 @@ Some of the proofs rest on these checks. One that failed would stop the run with
 - That each particle, noise pulse and afterpulse sends the right pulses, with the right chances, delays and labels, and that they all arrive.
 - That the rates match the formulas for telescopes and accidents, with two panels and with more, and for pile-up and dead time.
 - That each miss has the right reason, and that the other panels are read out. These are compared with a slow model.
+- That checks change nothing else in a run, which is compared with the same run without them.
+- The allowances for memory.
 - That a seed repeats its run, that another seed changes every random part, and that a seed's tracks don't depend on how the panels respond.
-- That a setup within the limits runs to its end, and that a refusal names the right setting.
+- That a setup within the limits runs to its end, and that a refusal names the right setting or check.
 - The C++ interface and the caller. A run through cosmic.hpp is compared with one through the C interface, on a bench where every setting matters.
 
 None of it has been compared with a real bench.
