@@ -76,7 +76,8 @@ pub fn Bench.new(setup: Setup) -> Bench {
   }
 }
 
-pub fn Bench.receive(edit self, arrival: Arrival) {
+// This and `receive_pulse` are inline because a call for each pulse slows a run by 7%.
+pub inline fn Bench.receive(edit self, arrival: Arrival) {
   claim identical(
     @ledger.tracks,
     old @ledger.tracks + if arrival is :crossing(particle) { [particle.track] } else { [] },
@@ -95,7 +96,7 @@ pub fn Bench.receive(edit self, arrival: Arrival) {
   }
 }
 
-fn Bench.receive_pulse(edit self, pulse: Pulse) {
+inline fn Bench.receive_pulse(edit self, pulse: Pulse) {
   claim @pulses == old @pulses + [pulse]
   claim if (old self).is_up_to_date() and (old @pulses).all(each => each.time <= pulse.time) {
     @is_up_to_date()

@@ -2,7 +2,6 @@
 
 part proofs/checker
 
-import hint
 import ./expected { are_results_of, firings_of, is_result_of, reading_for, verdict_for }
 import ./gates { Gates, are_rising, first_in_gate, times_of }
 import ./report { agree }
@@ -135,8 +134,6 @@ fn Watch.add(edit self, pulse: Pulse, fires: Bool, events: [Event], outcomes: [O
       )
     }
   }
-
-  hint.no_inline()  // In the bench's loop, this would slow a run that has no checks.
 
   if fires { @gates.add(pulse, events) }
   if pulse.origin is :crossing(crossing) {
