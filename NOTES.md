@@ -1,7 +1,8 @@
 # Notes
 
 ## Open questions
-None.
+1. What becomes of a particle that came before `max_events` stopped the run, and whose pulses only make a trigger afterward? It can't be recorded, and rule 3 says that it's counted. Calling it `recorder_busy` would break rule 2 and blame the dead time, so it has a new reason, `recorder_full`, and its trigger has a new count, `surplus_triggers`.
+2. Jitter can bring a pulse ahead of its particle, so a particle that comes after the stop may have fired a panel already, or even made the last event. Rules 3 and 11 need it to stay in the run, so there the particles stop a little after `elapsed`, as the last line below says.
 
 ## Rules that must always hold
 1. An event is recorded only when every required panel has fired within the window.
@@ -14,6 +15,9 @@ None.
 8. For every check, each recorded event has exactly one verdict, and the totals match the verdicts and readings. It's `seen` exactly when its own particle fired the panel in the gate.
 9. An event has a reading exactly when the panel fired in its gate.
 10. Checks only watch. With any checks or none, a seed gives the same events, other panels' firings, crossings, counts and singles.
+11. A run records the first `max_events` of the events that the same setup records without a limit, or all of them if there are fewer. They have the same times, truth and triggering firings.
+12. Without a limit, or with one that isn't reached, a run gives the same results, and `elapsed` is the duration. If the limit is reached, `elapsed` is the last event's time, but never less than 0 or more than the duration.
+13. A run that stops early costs only the time and memory of the part that it ran.
 
 ## Other rules
 - A rule names the panels that must all fire. It has no vetoes, and no "any two of three".
@@ -29,7 +33,7 @@ None.
 - An afterpulse isn't its particle's own pulse, so a trigger that needs one is an accident.
 - A particle's pulse or a noise pulse has at most one afterpulse, after an exponential wait. An afterpulse has none.
 - Jitter is normal, and cut off at six standard deviations. It can make a time negative at the very start of a run.
-- Particles and noise stop at the duration, and pulses that are on their way still arrive. So an event can be later than the duration.
+- Particles and noise stop at the duration, or at the event that reaches `max_events` if that comes first. Pulses that are on their way still arrive, and have their afterpulses. So an event can be later than the duration.
 - Pulses in the same picosecond are taken one at a time, in an order that the seed fixes.
 - A seed gives the same particles while the flux and the panels' sizes and positions stay the same. The window, the dead time and the pulse widths don't change its pulses.
 - A rule that names a panel twice is refused, since it's most likely a slip for another panel.
@@ -37,3 +41,6 @@ None.
 - An ignored trigger has no gates. Neither the dead time nor the end of the run cuts a gate short. Gates may overlap, and a firing counts in every gate that it falls in, even if it's in the same picosecond as the trigger.
 - A reading is the panel's first firing in the gate, whatever made it. So a `seen` event's reading may be an earlier firing than its particle's. Of firings in the same picosecond, it's the one that was taken first.
 - A check is refused if its panel doesn't exist or is required, if either end is more than an hour from the event or isn't a number, or if it closes before it opens. The ends are rounded to whole picoseconds first. Checks are looked at after the rest of the setup, and the reason names the first bad one, counting from 0.
+- Accidents count toward `max_events`, and ignored triggers don't. A limit under 1 is refused.
+- The event that reaches `max_events` has its dead time like any other. A trigger after that dead time is surplus, and starts no dead time of its own.
+- If jitter has brought a pulse ahead of its particle by the time that `max_events` stops the run, particles go on until the latest such particle has come. That's at most six standard deviations of the largest jitter after the last event. Noise still stops at that event.
