@@ -10,7 +10,7 @@ import ./recorder { Recorder, Truth }
 import ./report {
   Counts, PanelCounts, Report, adds_up, agree, gives_credit, is_truthful, outcomes_of, tallies,
 }
-import ./setup { Panel, Setup, makes_sense }
+import ./setup { Panel, Picoseconds, Setup, makes_sense }
 import ./source { Arrival, Pulse }
 
 pub type Bench {
@@ -19,6 +19,8 @@ pub type Bench {
   pub readonly recorder: Recorder,
   pub readonly ledger: Ledger,
   checker: Checker,
+  // How long the run lasts.
+  pub readonly duration: Picoseconds,
   pub readonly setup: ProofOnly<Setup>,
   // Every pulse that it has received.
   pub readonly pulses: ProofOnly<List<Pulse>> = proof_only([]),
@@ -72,6 +74,7 @@ pub fn Bench.new(setup: Setup) -> Bench {
     recorder: Recorder.new(setup.dead_time, setup.rule.window),
     ledger: Ledger.new(),
     checker: Checker.new(setup),
+    duration: setup.duration,
     setup: proof_only(setup),
   }
 }
@@ -231,5 +234,5 @@ pub fn Bench.finish(take self) -> Report {
   })
 
   checks = @checker.finish(@recorder.events, @ledger, @setup, @pulses)
-  Report { events: @recorder.events, crossings, counts, panels, checks }
+  Report { events: @recorder.events, crossings, counts, panels, checks, elapsed: @duration }
 }

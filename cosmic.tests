@@ -126,6 +126,11 @@ test "a seed repeats its run" {
   expect run(setup) != run(Setup { ..setup, seed: 8 })
 }
 
+test "a run says how long it took, even if nothing happened" {
+  duration = each(0, 1, second)
+  expect run(Setup { ..pair, flux: each(0.0, 100.0), duration }).elapsed == duration
+}
+
 test "a bad setup is refused, and an empty run is empty" {
   expect run(Setup { ..pair, panels: [] }) fails :unknown_panel(0)
   expect run(Setup { ..pair, dead_time: -1 }) fails :bad_setting(:dead_time)

@@ -3,6 +3,7 @@
 import ./checker { CheckResult }
 import ./ledger { Crossing, Miss, Outcome }
 import ./recorder { Event, Truth }
+import ./setup { Picoseconds }
 import ./source { Pulse }
 
 pub data Report {
@@ -15,6 +16,8 @@ pub data Report {
   panels: List<PanelCounts>,
   // What each of the setup's checks found, in the order given.
   checks: List<CheckResult>,
+  // How long the run took, for turning its counts into rates.
+  elapsed: Picoseconds,
 }
 
 pub data Counts {

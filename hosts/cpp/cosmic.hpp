@@ -102,6 +102,8 @@ class Run {
   std::span<const cosmic_PanelCounts> panels() const & { return {report_.panels.data, report_.panels.size}; }
   std::span<const cosmic_CheckResult> checks() const & { return {report_.checks.data, report_.checks.size}; }
   cosmic_Counts counts() const { return report_.counts; }
+  // How long the run took, in picoseconds.
+  std::int64_t elapsed() const { return report_.elapsed; }
 
   // A temporary would be gone before a loop over its span began, so give the Run a name first.
   void events() const && = delete;

@@ -128,7 +128,7 @@ bool matches(const cosmic::Run &run, const cosmic_Setup &setup) {
       std::ranges::equal(run.events(), std::span(report.events.data, report.events.size), is_same_event) &&
       std::ranges::equal(run.crossings(), std::span(report.crossings.data, report.crossings.size), is_same_crossing) &&
       std::ranges::equal(run.panels(), std::span(report.panels.data, report.panels.size), is_same_singles) &&
-      run.counts().ignored_triggers == report.counts.ignored_triggers;
+      run.counts().ignored_triggers == report.counts.ignored_triggers && run.elapsed() == report.elapsed;
   cosmic_drop_Report(&report);
   return is_same;
 }
