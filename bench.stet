@@ -3,9 +3,9 @@
 import ./checker { Checker, follows, has_totals, keeps_outcomes }
 import ./coincidence { Coincidence, Trigger, meets_rule, needs_last }
 import ./discriminator { Discriminator }
-import ./expected { Due, after_offer, triggers_in }
+import ./expected { Due, after_offer, is_busy, triggers_in }
 import ./gates { times_of }
-import ./ledger { Ledger, Outcome }
+import ./ledger { Ledger }
 import ./recorder { Recorder, Truth }
 import ./report {
   Counts, PanelCounts, Report, adds_up, agree, gives_credit, is_truthful, outcomes_of, tallies,
@@ -43,10 +43,11 @@ pub spec fn Bench.is_up_to_date(self) -> Bool {
   triggers = expected.triggers_of(firings, @setup.rule)
   @coincidence.rule == @setup.rule
     and @recorder.dead_time == @setup.dead_time
+    and @recorder.max_events == @setup.max_events
     and are_up_to_date(@discriminators, @pulses, @setup.panels)
     and @coincidence.waiting.items() == expected.unused(firings, @setup.rule)
     and expected.records_all(
-      @recorder.events, @recorder.ignored_triggers, triggers, @setup.dead_time,
+      @recorder.events, @recorder.ignored_triggers, @recorder.surplus_triggers, triggers, @setup,
     )
 }
 
@@ -71,7 +72,7 @@ pub fn Bench.new(setup: Setup) -> Bench {
   Bench {
     discriminators: setup.panels.map(panel => Discriminator.new(panel.pulse_width)),
     coincidence: Coincidence.new(setup.rule, setup.panels.size),
-    recorder: Recorder.new(setup.dead_time, setup.rule.window),
+    recorder: Recorder.new(setup.dead_time, setup.rule.window, setup.max_events),
     ledger: Ledger.new(),
     checker: Checker.new(setup),
     duration: setup.duration,
@@ -167,24 +168,24 @@ fn Bench.receive_trigger(edit self, trigger: Trigger, truth: Truth) {
   proved require gives_credit(truth, trigger.firings, @coincidence.rule.required)
 
   spec due = Due { time: trigger.time, firings: trigger.firings }
+  spec kept = triggers_in(old @recorder.events)
 
   claim triggers_in(@recorder.events)
-    == after_offer(triggers_in(old @recorder.events), due, @recorder.dead_time)
-  claim @recorder.events.size + @recorder.ignored_triggers
-    == old @recorder.events.size + old @recorder.ignored_triggers + 1
+    == if (old @recorder).is_full() { kept } else { after_offer(kept, due, @recorder.dead_time) }
+  claim @recorder.events.size + @recorder.ignored_triggers + @recorder.surplus_triggers
+    == old @recorder.events.size
+      + old @recorder.ignored_triggers
+      + old @recorder.surplus_triggers
+      + 1
+  claim @recorder.ignored_triggers
+    == old @recorder.ignored_triggers + if is_busy(kept, due, @recorder.dead_time) { 1 } else { 0 }
 
   claim times_of(@recorder.events) == times_of(old @recorder.events)
     or times_of(@recorder.events) == times_of(old @recorder.events) + [trigger.time]
   claim keeps_outcomes(old @ledger.outcomes, @ledger.outcomes)
 
-  event = @recorder.offer(trigger, truth)
-  if truth is :real(crossing) {
-    @ledger.settle(
-      crossing,
-      event.map(index => Outcome.recorded(index)) else :missed(:recorder_busy),
-    )
-  }
-
+  outcome = @recorder.offer(trigger, truth)
+  if truth is :real(crossing) { @ledger.settle(crossing, outcome) }
   for firing in trigger.firings { @ledger.lose_pulse(firing.origin, :preempted) }
 }
 
@@ -207,6 +208,7 @@ fn truth_of(firings: [Pulse], required: [Int]) -> Truth {
 pub fn Bench.finish(take self) -> Report {
   claim result.events == old @recorder.events
   claim result.counts.ignored_triggers == old @recorder.ignored_triggers
+  claim result.counts.surplus_triggers == old @recorder.surplus_triggers
   claim if (old self).is_up_to_date() {
     expected.has_singles(result.panels, old @pulses, old @setup.panels)
   }
@@ -228,7 +230,7 @@ pub fn Bench.finish(take self) -> Report {
   }
 
   crossings = @ledger.close()
-  counts = Counts.of(@recorder.events, crossings, @recorder.ignored_triggers)
+  counts = Counts.of(@recorder, crossings)
   panels = @discriminators.map(discriminator => {
     PanelCounts { pulses: discriminator.pulse_count, firings: discriminator.firing_count }
   })

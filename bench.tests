@@ -1,3 +1,4 @@
+import ./ledger { Outcome }
 import ./recorder { Event }
 import ./setup { Panel, Picoseconds, Rule }
 import ./sky { Track }

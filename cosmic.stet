@@ -7,7 +7,7 @@ import ./expected {
   are_results_of, has_singles, misses_nothing, records_all, required_firings, triggers_of,
 }
 import ./recorder { are_apart }
-import ./report { Report, adds_up, agree, gives_credit, is_truthful, outcomes_of, tallies }
+import ./report { Counts, Report, adds_up, agree, gives_credit, is_truthful, outcomes_of, tallies }
 import ./setup { Setup, Problem, makes_sense }
 import ./sky { Track }
 import ./source { Source, crosses_all, delivered_pulses, drawn_crossings }
@@ -25,16 +25,19 @@ export fn run(setup: Setup) -> Report fails Problem {
   // An event is recorded only when the recorder is free.
   claim if succeeds { are_apart(result.events, setup.dead_time) }
 
-  // No trigger is lost or made up. Each is an event, unless it comes in an event's dead time.
+  // No trigger is lost or made up. Each is an event, unless it comes in an event's dead time or
+  // after the first `max_events` events.
   claim if succeeds {
     triggers = triggers_of(required_firings(delivered_pulses(), setup), setup.rule)
-    records_all(result.events, result.counts.ignored_triggers, triggers, setup.dead_time)
+    Counts { ignored_triggers, surplus_triggers, .. } = result.counts
+    records_all(result.events, ignored_triggers, surplus_triggers, triggers, setup)
   }
 
-  // No coincidence goes by without an event, at most a window and a dead time before it.
+  // Until the limit is reached, no coincidence goes by without an event, at most a window and a
+  // dead time before it.
   claim if succeeds {
     firings = required_firings(delivered_pulses(), setup)
-    misses_nothing(result.events, firings, setup.rule, setup.dead_time)
+    misses_nothing(result.events, firings, setup)
   }
 
   // Each panel's singles count all of its pulses, and those of them that fired it.

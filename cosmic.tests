@@ -138,7 +138,7 @@ test "a bad setup is refused, and an empty run is empty" {
 }
 
 fn MissCounts.sum(self) -> Int {
-  @no_pulse + @out_of_window + @piled_up + @preempted + @recorder_busy
+  @no_pulse + @out_of_window + @piled_up + @preempted + @recorder_busy + @recorder_full
 }
 
 test "the longest run works with the largest bench and delays" {

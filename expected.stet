@@ -50,9 +50,13 @@ pub spec fn triggers_of(firings: [Pulse], rule: Rule) -> [Due] {
   triggers_of(earlier, rule) + if meets_rule(candidates, firing.time, rule) { [due] } else { [] }
 }
 
-// A trigger is recorded unless it comes in the dead time of one that was.
+pub spec fn is_busy(kept: [Due], trigger: Due, dead_time: Int) -> Bool {
+  kept.any(event => trigger.time < event.time + dead_time)
+}
+
+// With no limit, a trigger is recorded unless it comes in the dead time of one that was.
 pub spec fn after_offer(kept: [Due], trigger: Due, dead_time: Int) -> [Due] {
-  kept + if kept.any(event => trigger.time < event.time + dead_time) { [] } else { [trigger] }
+  kept + if is_busy(kept, trigger, dead_time) { [] } else { [trigger] }
 }
 
 pub spec fn recorded(triggers: [Due], dead_time: Int) -> [Due] {
@@ -60,26 +64,57 @@ pub spec fn recorded(triggers: [Due], dead_time: Int) -> [Due] {
   after_offer(recorded(triggers[..triggers.size - 1], dead_time), trigger, dead_time)
 }
 
+// A limit keeps the first of the events that would be recorded without it.
+pub spec fn recorded_within_limit(triggers: [Due], setup: Setup) -> [Due] {
+  all = recorded(triggers, setup.dead_time)
+  if setup.max_events is some(limit) and 0 <= limit < all.size { all[..limit] } else { all }
+}
+
+// How many of the triggers came in an event's dead time.
+pub spec fn count_ignored(triggers: [Due], setup: Setup) -> Int {
+  trigger = triggers.last() else return 0
+  earlier = triggers[..triggers.size - 1]
+  is_ignored = is_busy(recorded_within_limit(earlier, setup), trigger, setup.dead_time)
+  count_ignored(earlier, setup) + if is_ignored { 1 } else { 0 }
+}
+
 pub spec fn triggers_in(events: [Event]) -> [Due] {
   events.map(event => Due { time: event.time, firings: event.firings })
 }
 
-// The events are the triggers that found the recorder free, and the rest are counted as ignored.
-pub spec fn records_all(events: [Event], ignored: Int, triggers: [Due], dead_time: Int) -> Bool {
-  triggers_in(events) == recorded(triggers, dead_time) and events.size + ignored == triggers.size
+// The events are the triggers that found the recorder free, up to the limit. Those that found it
+// busy are counted as ignored, and the rest as surplus.
+pub spec fn records_all(
+  events: [Event],
+  ignored: Int,
+  surplus: Int,
+  triggers: [Due],
+  setup: Setup,
+) -> Bool {
+  triggers_in(events) == recorded_within_limit(triggers, setup)
+    and ignored == count_ignored(triggers, setup)
+    and events.size + ignored + surplus == triggers.size
+    and (surplus == 0 or setup.max_events == events.size)
 }
 
 // The harm that the definitions above mustn't allow, said without them. Whenever all of the
 // required panels have fired within a window, an event accounts for it. That event may be up to a
-// window earlier, if it used some of those firings, and a dead time before that.
-pub spec fn misses_nothing(events: [Event], firings: [Pulse], rule: Rule, dead_time: Int) -> Bool {
+// window earlier, if it used some of those firings, and a dead time before that. Only a
+// coincidence that comes after the limit was reached can go without one.
+pub spec fn misses_nothing(events: [Event], firings: [Pulse], setup: Setup) -> Bool {
   every index, firing in firings {
-    if meets_rule(firings[..index + 1], firing.time, rule) {
+    if meets_rule(firings[..index + 1], firing.time, setup.rule)
+        and not is_over(events, firing.time, setup) {
       any event in events {
-        firing.time - rule.window - dead_time <= event.time <= firing.time
+        firing.time - setup.rule.window - setup.dead_time <= event.time <= firing.time
       }
     }
   }
+}
+
+// The limit was reached before this time.
+pub spec fn is_over(events: [Event], time: Int, setup: Setup) -> Bool {
+  setup.max_events == events.size and events.all(event => event.time < time)
 }
 
 pub spec fn is_in_gate(pulse: Pulse, check: Check, event: Event) -> Bool {

@@ -17,6 +17,8 @@ pub type Miss =
   | preempted
   // It made a trigger while the recorder was busy.
   | recorder_busy
+  // It made a surplus trigger, since its pulses were still on their way when the run stopped.
+  | recorder_full
 
 // A particle that's `recorded` holds the index of its event.
 pub type Outcome = recorded(Size) | missed(Miss)

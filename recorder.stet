@@ -1,6 +1,8 @@
-// Records an event for each trigger that finds it free, and is then busy for the dead time.
+// Records an event for each trigger that finds it free, and is then busy for the dead time. Once
+// it's full, it only counts the triggers.
 
 import ./coincidence { Trigger }
+import ./ledger { Outcome }
 import ./setup { Picoseconds }
 import ./source { Pulse }
 
@@ -21,8 +23,10 @@ pub data Event {
 pub type Recorder {
   pub readonly dead_time: Picoseconds,
   window: Picoseconds,
+  pub readonly max_events: Int?,
   pub readonly events: List<Event> = [],
   pub readonly ignored_triggers: Size = 0,
+  pub readonly surplus_triggers: Size = 0,
   // The latest firings of the panels that aren't required.
   recent: Deque<Pulse> = Deque(),
 } where dead_time >= 0
@@ -35,17 +39,25 @@ pub spec fn are_apart(events: [Event], dead_time: Picoseconds) -> Bool {
   }
 }
 
-pub fn Recorder.new(dead_time: Picoseconds, window: Picoseconds) -> Recorder {
-  Recorder { dead_time, window }
+pub fn Recorder.new(dead_time: Picoseconds, window: Picoseconds, max_events: Int?) -> Recorder {
+  Recorder { dead_time, window, max_events }
 }
 
-// Returns the new event's index, or none if the recorder is busy.
-pub fn Recorder.offer(edit self, take trigger: Trigger, truth: Truth) -> Size? {
+pub fn Recorder.is_full(self) -> Bool { @max_events is some(limit) and @events.size >= limit }
+
+// Returns the new event's index, or why the trigger wasn't recorded.
+pub fn Recorder.offer(edit self, take trigger: Trigger, truth: Truth) -> Outcome {
+  spec is_busy = (old @events).any(event => (old trigger).time < event.time + old @dead_time)
+  spec is_surplus = not is_busy and (old self).is_full()
+
   // A trigger is ignored exactly when it comes before some event's dead time is over.
-  claim (result is none) == (old @events).any(event => trigger.time < event.time + @dead_time)
-  claim if result is none { @events == old @events }
-  claim @ignored_triggers == old @ignored_triggers + if result is none { 1 } else { 0 }
-  claim if result is some(index) {
+  claim (result == :missed(:recorder_busy)) == is_busy
+  claim (result == :missed(:recorder_full)) == is_surplus
+  claim (result is :missed(_)) == (is_busy or is_surplus)
+  claim if result is :missed(_) { @events == old @events }
+  claim @ignored_triggers == old @ignored_triggers + if is_busy { 1 } else { 0 }
+  claim @surplus_triggers == old @surplus_triggers + if is_surplus { 1 } else { 0 }
+  claim if result is :recorded(index) {
     index == old @events.size
       and @events.size == index + 1
       and @events[..index] == old @events
@@ -56,13 +68,18 @@ pub fn Recorder.offer(edit self, take trigger: Trigger, truth: Truth) -> Size? {
 
   if @events.last() is some(last) and trigger.time < last.time + @dead_time {
     @ignored_triggers += 1
-    return none
+    return :missed(:recorder_busy)
+  }
+
+  if @is_full() {
+    @surplus_triggers += 1
+    return :missed(:recorder_full)
   }
 
   forget_before(edit @recent, trigger.time - @window)
   other_firings = copy @recent.into_list()
   @events.push(Event { time: trigger.time, truth, firings: take trigger.firings, other_firings })
-  @events.size - 1
+  :recorded(@events.size - 1)
 }
 
 // Takes a firing of a panel that isn't required. Such a panel is usually the one that's being

@@ -2,7 +2,7 @@
 
 import ./checker { CheckResult }
 import ./ledger { Crossing, Miss, Outcome }
-import ./recorder { Event, Truth }
+import ./recorder { Event, Recorder, Truth }
 import ./setup { Picoseconds }
 import ./source { Pulse }
 
@@ -29,6 +29,8 @@ pub data Counts {
   ignored_triggers: Size,
   // Crossings that weren't recorded.
   missed: MissCounts,
+  // Triggers that found the recorder free, but came after it had `max_events` events.
+  surplus_triggers: Size,
 }
 
 // How many crossings were missed for each reason.
@@ -38,6 +40,7 @@ pub data MissCounts {
   piled_up: Size,
   preempted: Size,
   recorder_busy: Size,
+  recorder_full: Size,
 }
 
 pub data PanelCounts {
@@ -55,6 +58,7 @@ pub spec fn adds_up(report: Report) -> Bool {
     + missed.piled_up
     + missed.preempted
     + missed.recorder_busy
+    + missed.recorder_full
   real + misses == report.crossings.size and real + accidents == report.events.size
 }
 
@@ -76,6 +80,7 @@ spec fn count_for(missed: MissCounts, reason: Miss) -> Int {
     :piled_up => missed.piled_up
     :preempted => missed.preempted
     :recorder_busy => missed.recorder_busy
+    :recorder_full => missed.recorder_full
   }
 }
 
@@ -116,18 +121,20 @@ pub spec fn gives_credit(truth: Truth, firings: [Pulse], required: [Int]) -> Boo
   }
 }
 
-pub fn Counts.of(events: [Event], crossings: [Crossing], ignored_triggers: Size) -> Counts {
+pub fn Counts.of(recorder: Recorder, crossings: [Crossing]) -> Counts {
   Counts {
-    real: events.count(event => event.truth is :real(_)),
-    accidents: events.count(event => event.truth is :accident),
-    ignored_triggers,
+    real: recorder.events.count(event => event.truth is :real(_)),
+    accidents: recorder.events.count(event => event.truth is :accident),
+    ignored_triggers: recorder.ignored_triggers,
     missed: MissCounts {
       no_pulse: count_missed(crossings, :no_pulse),
       out_of_window: count_missed(crossings, :out_of_window),
       piled_up: count_missed(crossings, :piled_up),
       preempted: count_missed(crossings, :preempted),
       recorder_busy: count_missed(crossings, :recorder_busy),
+      recorder_full: count_missed(crossings, :recorder_full),
     },
+    surplus_triggers: recorder.surplus_triggers,
   }
 }
 

@@ -81,6 +81,8 @@ pub data Setup {
   duration: Picoseconds,
   seed: u64 = 0,
   checks: List<Check> = [],
+  // The run stops before its duration if it has recorded this many events.
+  max_events: Int? = none,
 }
 
 // A number in a Setup or a Panel.
@@ -98,6 +100,7 @@ pub type Setting =
   | dead_time
   | flux
   | duration
+  | max_events
 
 table allowed_values(setting: Setting) -> Str {
   :position                                  => "from -1000 to 1000 meters"
@@ -107,6 +110,7 @@ table allowed_values(setting: Setting) -> Str {
   :cable_delay or :jitter or :pulse_width    => "from 0 to an hour"
   :afterpulse_delay or :window or :dead_time => "from 0 to an hour"
   :duration                                  => "from 0 to 100 days"
+  :max_events                                => "at least 1"
 }
 
 pub data PanelSetting { panel: Size, setting: Setting }
@@ -169,6 +173,7 @@ pub spec fn makes_sense(setup: Setup) -> Bool {
     and is_within_hours(setup.dead_time, 1)
     and is_within_hours(setup.duration, 100 * 24)
     and 0.0 <= setup.flux <= 1e9
+    and (setup.max_events is not some(limit) or limit >= 1)
     and setup.checks.all(check => check_makes_sense(check, setup))
 }
 
@@ -217,6 +222,7 @@ pub fn Setup.check(self) fails Problem {
   if not is_delay(@dead_time) { fail :bad_setting(:dead_time) }
   if not is_rate(@flux) { fail :bad_setting(:flux) }
   if not 0 <= @duration <= max_duration { fail :bad_setting(:duration) }
+  if @max_events is some(limit) and limit < 1 { fail :bad_setting(:max_events) }
 
   for index, check in @checks {
     if @fault_in(check) is some(fault) { fail :bad_check(CheckFault { check: index, fault }) }

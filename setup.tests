@@ -79,6 +79,13 @@ test "a refusal says what's allowed" {
   expect "{Problem.unknown_panel(7)}" == "the rule requires panel 7, which doesn't exist"
 }
 
+test "a limit on events is at least 1" {
+  good = with_panel(square)
+  expect refusal(Setup { ..good, max_events: each(1, Int.max_value()) }) == "accepted"
+  expect refusal(Setup { ..good, max_events: each(0, -1, Int.min_value()) })
+    == "max_events must be at least 1"
+}
+
 // Panels 0 and 2 are required, and a good check comes first.
 fn refusal_of_check(panel: Int, opens: Picoseconds, closes: Picoseconds) -> Text {
   checks: List<Check> = [Check { panel: 1, opens: 0, closes: 0 }, Check { panel, opens, closes }]

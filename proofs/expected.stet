@@ -7,15 +7,16 @@ pub proof fn nothing_is_missed(events: [Event], pulses: [Pulse], setup: Setup) {
   spec triggers = triggers_of(firings, setup.rule)
 
   require is_in_order(pulses) and setup.rule.window >= 0 and setup.dead_time >= 0
-  require triggers_in(events) == recorded(triggers, setup.dead_time)
+  require triggers_in(events) == recorded_within_limit(triggers, setup)
 
-  claim misses_nothing(events, firings, setup.rule, setup.dead_time)
+  claim misses_nothing(events, firings, setup)
 
   firings_are_in_order(pulses, setup)
   triggers_are_in_order(firings, setup.rule)
   triggers_are_covered(triggers, setup.dead_time)
   prove every index, firing in firings {
-    if meets_rule(firings[..index + 1], firing.time, setup.rule) {
+    if meets_rule(firings[..index + 1], firing.time, setup.rule)
+        and not is_over(events, firing.time, setup) {
       any event in events {
         firing.time - setup.rule.window - setup.dead_time <= event.time <= firing.time
       }

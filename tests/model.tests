@@ -43,18 +43,26 @@ fn own_pulses(setup: Setup, pulses: [Pulse], particle: Size) -> List<Int> {
   })
 }
 
-fn model(setup: Setup, particle_count: Size, pulses: [Pulse]) -> (List<Event>, List<Outcome>, Int) {
+data Prediction { events: List<Event>, outcomes: List<Outcome>, ignored: Int, surplus: Int }
+
+fn model(setup: Setup, particle_count: Size, pulses: [Pulse]) -> Prediction {
   Rule { required, window } = setup.rule
   firings = List.filled_by(pulses.size, at => at).filter(at => fires(setup, pulses, at))
   triggers = find_triggers(setup, pulses, firings)
   owned = List.filled_by(particle_count, particle => own_pulses(setup, pulses, particle))
 
-  var events = List<Event>(), busy_with = List<Int>()
+  var events = List<Event>(), busy_with = List<Int>(), full_for = List<Int>(), surplus = 0
   for trigger in triggers {
     time = pulses[trigger.at].time
     owner = owned.find_where(own => own.size == required.size and own.all(i => trigger.used.has(i)))
     if events.any(event => time < event.time + setup.dead_time) {
       if owner is some(particle) { busy_with.push(particle) }
+      continue
+    }
+
+    if setup.max_events == events.size {
+      if owner is some(particle) { full_for.push(particle) }
+      surplus += 1
       continue
     }
 
@@ -75,6 +83,7 @@ fn model(setup: Setup, particle_count: Size, pulses: [Pulse]) -> (List<Event>, L
     }
 
     if busy_with.has(particle) { return :missed(:recorder_busy) }
+    if full_for.has(particle) { return :missed(:recorder_full) }
     if own.size < required.size { return :missed(:no_pulse) }
     if pulses[own[own.size - 1]].time - pulses[own[0]].time > window {
       return :missed(:out_of_window)
@@ -86,7 +95,7 @@ fn model(setup: Setup, particle_count: Size, pulses: [Pulse]) -> (List<Event>, L
     :missed(if swallowed < used { :piled_up } else { :preempted })
   })
 
-  (events, outcomes, triggers.size - events.size)
+  Prediction { ignored: triggers.size - events.size - surplus, surplus, events, outcomes }
 }
 
 fn is_in_gate(pulse: Pulse, check: Check, event: Event) -> Bool {
@@ -127,16 +136,18 @@ fn expect_checks(report: Report, setup: Setup, pulses: [Pulse]) {
 
 fn expect_agreement(report: Report, setup: Setup, arrivals: [Arrival]) -> List<Outcome> {
   pulses = arrivals.filter_map(arrival => if arrival is :pulse(pulse) { pulse } else { none })
-  (events, outcomes, ignored_triggers) = model(setup, arrivals.size - pulses.size, pulses)
+  Prediction { events, outcomes, ignored, surplus } =
+    model(setup, arrivals.size - pulses.size, pulses)
   expect report.events == events
   expect report.crossings.map(crossing => crossing.outcome) == outcomes
-  expect report.counts.ignored_triggers == ignored_triggers
+  expect report.counts.ignored_triggers == ignored and report.counts.surplus_triggers == surplus
   expect_checks(report, setup, pulses)
   outcomes
 }
 
 // These are small, so that pulses often tie and land on the ends of windows.
 type Tick = Int where 0 <= it <= 6
+type Limit = Int where 1 <= it <= 8
 type PanelIndex = Int where 0 <= it <= 2
 type Cause = particle([Tick?; 3]) | noise(PanelIndex)
 
@@ -186,15 +197,18 @@ test "the bench agrees with the model on any pulses" (
   window: Tick,
   dead_time: Tick,
   gates: List<Gate>,
+  limit: Limit,
 ) {
   panels = widths.map(pulse_width => Panel { width: 1.0, length: 1.0, pulse_width })
   for required in rules {
     checks = checks_of(gates, 3, required)
     setup = Setup { panels, rule: Rule { required, window }, dead_time, duration: 0, checks }
     arrivals = arrivals_of(causes, required)
-    var bench = Bench.new(setup)
-    for arrival in arrivals { bench.receive(arrival) }
-    _ = expect_agreement(bench.finish(), setup, arrivals)
+    for variant in [setup, Setup { ..setup, max_events: limit }] {
+      var bench = Bench.new(variant)
+      for arrival in arrivals { bench.receive(arrival) }
+      _ = expect_agreement(bench.finish(), variant, arrivals)
+    }
   }
 }
 
@@ -221,7 +235,7 @@ test "the bench agrees with the model in a crowded run" {
 
   outcomes = expect_agreement(run(setup), setup, Source.new(setup).list())
   expect outcomes.any(outcome => outcome is :recorded(_))
-  expect Miss.all.all(reason => outcomes.has(:missed(reason)))
+  expect Miss.all.all(reason => outcomes.has(:missed(reason)) == (reason != :recorder_full))
 }
 
 test "checks of two panels agree with the model in a crowded run" {

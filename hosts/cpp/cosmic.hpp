@@ -6,6 +6,7 @@
 #include <cstdint>
 #include <memory>
 #include <new>
+#include <optional>
 #include <span>
 #include <stdexcept>
 #include <string>
@@ -53,6 +54,7 @@ struct Setup {
   Time duration{};
   std::uint64_t seed = 0;
   std::vector<Check> checks{};
+  std::optional<std::int64_t> max_events{};
 };
 
 // A finished run. Its spans last until it's destroyed or assigned to, and pass to a Run that it's
@@ -77,6 +79,7 @@ class Run {
         .duration = to_c(setup.duration),
         .seed = setup.seed,
         .checks = {checks.data(), checks.size(), 0},
+        .max_events = {.is_some = setup.max_events.has_value(), .value = setup.max_events.value_or(0)},
     };
 
     cosmic_ReportOrProblem result;

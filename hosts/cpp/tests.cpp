@@ -152,7 +152,7 @@ void every_setting_reaches_the_library() {
                            {0.05, 0.06, -0.1, 1.3, 0.7, 0.95, 3e6, 7000, 8000, 23'000, 0.35, 130'000}};
   std::int64_t required[] = {2, 0};
   cosmic_Setup setup = {{panels, 3, 0}, {{required, 2, 0}, 25'000}, 300'000, 4e6, 2'000'000'000, 0xfedc'ba98'7654'3211,
-                        {}};
+                        {}, {}};
   EXPECT(matches(run, setup));
 
   // That only shows something if each setting matters to this run.
@@ -180,7 +180,7 @@ void settings_that_are_left_out_mean_a_perfect_bench() {
 
   const cosmic::Setup setup;
   EXPECT(setup.rule.window == 0s && setup.dead_time == 0s && setup.flux == 10'000.0 / 60 && setup.seed == 0);
-  EXPECT(setup.checks.empty());
+  EXPECT(setup.checks.empty() && !setup.max_events);
 }
 
 void a_time_is_rounded_to_the_nearest_picosecond() {
@@ -257,6 +257,8 @@ void a_bad_setup_throws() {
   EXPECT(refusal([](auto &setup) { setup.panels[1].efficiency = NAN; }) == "panel 1: efficiency must be from 0 to 1");
   EXPECT(refusal([](auto &setup) { setup.panels[2].jitter = -1ns; }) == "panel 2: jitter must be from 0 to an hour");
   EXPECT(refusal([](auto &setup) { setup.rule.window = cosmic::Time(NAN); }) == "window must be from 0 to an hour");
+  EXPECT(refusal([](auto &setup) { setup.max_events = 0; }) == "max_events must be at least 1");
+  EXPECT(refusal([](auto &setup) { setup.max_events = -1; }) == "max_events must be at least 1");
 
   // In 64 bits of picoseconds, this would wrap around to about six days.
   EXPECT(refusal([](auto &setup) { setup.duration = 220 * 24h; }) == "duration must be from 0 to 100 days");
