@@ -19,7 +19,7 @@ pub type Bench {
   pub readonly recorder: Recorder,
   pub readonly ledger: Ledger,
   checker: Checker,
-  // How long the run lasts.
+  // How long the run lasts, unless the recorder fills first.
   pub readonly duration: Picoseconds,
   pub readonly setup: ProofOnly<Setup>,
   // Every pulse that it has received.
@@ -236,5 +236,8 @@ pub fn Bench.finish(take self) -> Report {
   })
 
   checks = @checker.finish(@recorder.events, @ledger, @setup, @pulses)
-  Report { events: @recorder.events, crossings, counts, panels, checks, elapsed: @duration }
+
+  // Jitter can put the last event before the run's start, and a cable after its end.
+  elapsed = (@recorder.filled_at() else @duration).clamp(0, @duration)
+  Report { events: @recorder.events, crossings, counts, panels, checks, elapsed }
 }

@@ -12,7 +12,8 @@ import ./setup { Setup, Problem, makes_sense }
 import ./sky { Track }
 import ./source { Source, crosses_all, delivered_pulses, drawn_crossings }
 
-// Runs the bench for the setup's duration, and then until the last pulse has arrived.
+// Runs the bench for the setup's duration or until it has `max_events` events, and then until the
+// last pulse has arrived.
 export fn run(setup: Setup) -> Report fails Problem {
   // A setup is refused if it's outside the limits, and for no other reason.
   claim succeeds == makes_sense(setup)
@@ -95,21 +96,25 @@ export fn run(setup: Setup) -> Report fails Problem {
   setup.check()
 
   var bench = Bench.new(setup)
-  source = Source.new(setup)
+  var source = Source.new(setup), is_stopped = false
   spec panels = source.panels
   prove every track: Track {
     crosses_all(track, panels, setup.rule.required)
       == crosses_all(track, setup.panels, setup.rule.required)
   }
 
-  for arrival in source {
-    invariant identical(_rest.panels, panels) and _rest.required == setup.rule.required
+  while source.next() is some(arrival) {
+    invariant identical(source.panels, panels) and source.required == setup.rule.required
     invariant identical(bench.ledger.tracks, drawn_crossings(panels, setup.rule.required))
     invariant identical(bench.setup, setup) and bench.pulses == delivered_pulses()
-    invariant every pulse in bench.pulses { _rest.is_past(pulse.time) }
+    invariant every pulse in bench.pulses { source.is_past(pulse.time) }
     invariant is_in_order(bench.pulses) and bench.is_up_to_date() and bench.is_checked()
 
     bench.receive(arrival)
+    if bench.recorder.is_full() and not is_stopped {
+      source.stop()
+      is_stopped = true
+    }
   }
 
   proof expected.nothing_is_missed(bench.recorder.events, bench.pulses, setup)

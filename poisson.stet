@@ -31,6 +31,9 @@ pub fn Process.advance(edit self) -> (Picoseconds, Size) {
   (time, panel)
 }
 
+// Makes nothing more happen.
+pub fn Process.stop(edit self) { @next_time = none }
+
 fn Process.schedule_after(edit self, time: Picoseconds) {
   gap = @fraction + draw_wait(F64(second) / @total_rate, edit @rng)
   @fraction = gap - gap.floor()

@@ -45,6 +45,11 @@ pub fn Recorder.new(dead_time: Picoseconds, window: Picoseconds, max_events: Int
 
 pub fn Recorder.is_full(self) -> Bool { @max_events is some(limit) and @events.size >= limit }
 
+// Returns the time of the event that filled it.
+pub fn Recorder.filled_at(self) -> Picoseconds? {
+  if @is_full() { @events.last()?.time } else { none }
+}
+
 // Returns the new event's index, or why the trigger wasn't recorded.
 pub fn Recorder.offer(edit self, take trigger: Trigger, truth: Truth) -> Outcome {
   spec is_busy = (old @events).any(event => (old trigger).time < event.time + old @dead_time)

@@ -16,7 +16,8 @@ pub data Report {
   panels: List<PanelCounts>,
   // What each of the setup's checks found, in the order given.
   checks: List<CheckResult>,
-  // How long the run took, for turning its counts into rates.
+  // How long the run took, for turning its counts into rates. If it reached `max_events`, that's
+  // the last event's time, but from 0 to the duration. Otherwise it's the duration.
   elapsed: Picoseconds,
 }
 

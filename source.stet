@@ -102,7 +102,7 @@ pub fn Source.new(setup: Setup) -> Source {
 fn without_pulse_width(panel: Panel) -> Panel { Panel { ..panel, pulse_width: 0 } }
 
 // The window, the dead time, the pulse widths and the checks don't change a seed's pulses, since
-// they don't change the source at all.
+// they don't change the source at all. Nor does `max_events`, until it's reached.
 pub proof fn electronics_leave_the_source_alone(a: Setup, b: Setup) {
   require makes_sense(a) and makes_sense(b)
   require a.rule.required == b.rule.required and a.duration == b.duration and a.seed == b.seed
@@ -165,6 +165,12 @@ pub Source is Iterator {
       }
     }
   }
+}
+
+// Stops the particles and the noise. The pulses that are on their way still arrive.
+pub fn Source.stop(edit self) {
+  @particles.stop()
+  @noise.stop()
 }
 
 fn is_earlier(a: Pulse, b: Pulse) -> Bool { a.time < b.time }

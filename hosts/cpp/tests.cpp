@@ -304,6 +304,34 @@ void only_the_results_take_memory() {
   EXPECT(fits_in(megabyte, {.panels = {noisy, noisy, noisy}, .rule = {{0, 1}, 50ns}, .flux = 0, .duration = 1h}));
 }
 
+void a_run_that_stops_early_costs_only_what_it_ran() {
+  const cosmic::Panel panel = {.width = 1, .length = 1};
+  const auto start = std::chrono::steady_clock::now();
+  const cosmic::Run run(
+      {.panels = {panel, panel, panel}, .rule = {{0, 2}, 30ns}, .duration = 2400h, .seed = 1, .max_events = 1000},
+      2'000'000);
+  EXPECT(std::chrono::steady_clock::now() - start < 1s);
+  EXPECT(run.events().size() == 1000 && run.counts().real == 1000 && run.elapsed() == 5'829'194'628'936);
+}
+
+// This is panel_check.cpp's bench.
+void ten_thousand_events_take_the_workshop_94_minutes() {
+  const auto panel_at = [](double z, double efficiency, cosmic::Time cable_delay) {
+    return cosmic::Panel{.z = z, .width = 0.3, .length = 0.3, .efficiency = efficiency, .noise_rate = 800,
+                         .cable_delay = cable_delay, .jitter = 1.5ns, .pulse_width = 20ns,
+                         .afterpulse_chance = 0.05, .afterpulse_delay = 400ns};
+  };
+  const cosmic::Run run({.panels = {panel_at(0.6, 0.97, 10ns), panel_at(0.3, 0.9, 15ns), panel_at(0, 0.97, 15ns)},
+                         .rule = {{0, 2}, 30ns},
+                         .dead_time = 20ms,
+                         .duration = 2400h,
+                         .seed = 1,
+                         .checks = {{1, -30ns, 30ns}, {1, -2ns, 2ns}},
+                         .max_events = 10'000});
+  EXPECT(run.counts().real == 9761 && run.counts().accidents == 239);
+  EXPECT(run.elapsed() == 5'647'314'451'112'676);
+}
+
 // What README.md says to allow.
 std::size_t memory_budget(const cosmic::Run &run) {
   std::size_t firings = 0;
@@ -474,6 +502,8 @@ int main() {
   a_bad_setup_throws();
   a_bad_check_throws();
   only_the_results_take_memory();
+  a_run_that_stops_early_costs_only_what_it_ran();
+  ten_thousand_events_take_the_workshop_94_minutes();
   every_kind_of_run_fits_in_its_budget();
   a_slow_recorder_fits_in_its_budget();
   checks_fit_in_their_budget();
