@@ -204,6 +204,9 @@ fn truth_of(firings: [Pulse], required: [Int]) -> Truth {
   if has_fired_all { :real(index) } else { :accident }
 }
 
+// Takes back the crossings after this time. None of their pulses may have arrived.
+pub fn Bench.forget_after(edit self, end: Picoseconds) { @ledger.forget_after(end) }
+
 // Call this once every pulse has arrived.
 pub fn Bench.finish(take self) -> Report {
   claim result.events == old @recorder.events

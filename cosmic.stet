@@ -111,8 +111,8 @@ export fn run(setup: Setup) -> Report fails Problem {
     invariant is_in_order(bench.pulses) and bench.is_up_to_date() and bench.is_checked()
 
     bench.receive(arrival)
-    if bench.recorder.is_full() and not is_stopped {
-      source.stop()
+    if bench.recorder.filled_at() is some(time) and not is_stopped {
+      bench.forget_after(source.stop(time))
       is_stopped = true
     }
   }

@@ -195,6 +195,7 @@ test "an odd bench still accounts for every particle" (
   dead_time: Level,
   flux: Level,
   seed: u64,
+  limit: Level,
 ) {
   panels = levels.map(odd_panel)
   delays = [0, 1, 10 * nanosecond, hour]
@@ -203,14 +204,16 @@ test "an odd bench still accounts for every particle" (
 
   // It runs for long enough to see about 100 particles and noise pulses.
   rate = panels.map(panel => panel.noise_rate + chosen_flux * panel.width * panel.length).sum()
-  report = run(Setup {
+  setup = Setup {
     panels,
     rule: Rule { required: rules[rule], window: delays[window] },
     dead_time: delays[dead_time],
     flux: chosen_flux,
     duration: (100.0 * F64(second) / rate).to_int_clamped(1, 2400 * hour),
     seed,
-  })
+  }
 
-  expect report.counts.real + report.counts.missed.sum() == report.crossings.size
+  for report in [run(setup), run(Setup { ..setup, max_events: [1, 2, 10, 50][limit] })] {
+    expect report.counts.real + report.counts.missed.sum() == report.crossings.size
+  }
 }

@@ -60,6 +60,14 @@ pub fn Ledger.settle(edit self, index: Size, outcome: Outcome) {
   @outcomes[index] = outcome
 }
 
+// Takes back the crossings after this time, which the run stopped too early to see.
+pub fn Ledger.forget_after(edit self, end: Picoseconds) {
+  while @tracks.last() is some(track) and track.time > end {
+    @tracks.pop()
+    @outcomes.pop()
+  }
+}
+
 // Call this once every pulse has arrived.
 pub fn Ledger.close(self) -> List<Crossing> {
   claim result.size == @outcomes.size

@@ -54,6 +54,31 @@ pub spec fn delivered_pulses() -> [Pulse] {
 // Jitter is cut off at this many standard deviations, so that a pulse can only be so early.
 const max_deviations = 6
 
+// A pulse that's on its way. Its origin is packed, so that it's no larger than a Pulse. Otherwise a
+// run with long cables is a tenth slower.
+data Sent {
+  time: Picoseconds,
+  panel: Size,
+  // The index of its crossing, or one of the codes below.
+  origin: Int,
+  // The time of the particle or the noise that it came from.
+  cause_time: Picoseconds,
+}
+
+const stray_code = -1
+const noise_code = -2
+const afterpulse_code = -3
+
+fn Sent.pulse(self) -> Pulse {
+  Pulse { time: @time, panel: @panel, origin: unpacked(@origin) }
+}
+
+fn unpacked(origin: Int) -> Origin {
+  if origin == noise_code { return :noise }
+  if origin == afterpulse_code { return :afterpulse }
+  if origin == stray_code { :stray } else { :crossing(origin) }
+}
+
 // It holds only the pulses that are on their way, so a long run takes no more memory.
 pub type Source {
   pub readonly panels: List<Panel>,
@@ -65,7 +90,9 @@ pub type Source {
   afterpulse_rng: Rng,
   // The most that jitter can put a pulse ahead of its particle.
   max_lead: Picoseconds,
-  in_flight: Heap<Pulse> = Heap(),
+  in_flight: Heap<Sent> = Heap(),
+  // The latest `cause_time` of the pulses that have arrived.
+  latest_cause: Picoseconds = 0,
   crossing_count: Size = 0,
 }
   claim is_heap(@in_flight.items(), is_earlier)
@@ -167,13 +194,20 @@ pub Source is Iterator {
   }
 }
 
-// Stops the particles and the noise. The pulses that are on their way still arrive.
-pub fn Source.stop(edit self) {
+// Stops the particles and the noise at the time of the latest pulse. The pulses that are on their
+// way still arrive.
+//
+// Particles are drawn early, to allow for jitter, so this takes back the ones after the time that
+// it returns. That's later than `time` if such a particle's pulse has arrived already.
+pub fn Source.stop(edit self, time: Picoseconds) -> Picoseconds {
   @particles.stop()
   @noise.stop()
+  end = max(time, @latest_cause)
+  @in_flight.retain(sent => sent.cause_time <= end, is_earlier)
+  end
 }
 
-fn is_earlier(a: Pulse, b: Pulse) -> Bool { a.time < b.time }
+fn is_earlier(a: Sent, b: Sent) -> Bool { a.time < b.time }
 
 fn Source.send_noise(edit self) {
   claim every time: Int {
@@ -181,8 +215,8 @@ fn Source.send_noise(edit self) {
   }
 
   (time, panel) = @noise.advance()
-  pulse = Pulse { time: time + @panels[panel].cable_delay, panel, origin: :noise }
-  @in_flight.push(pulse, is_earlier)
+  arrival = time + @panels[panel].cable_delay
+  @in_flight.push(Sent { time: arrival, panel, origin: noise_code, cause_time: time }, is_earlier)
 }
 
 // Sends the next particle's pulses, and returns it if it crosses all of the required panels.
@@ -200,12 +234,12 @@ fn Source.send_particle(edit self) -> Particle? {
   (time, first_panel) = @particles.advance()
   track = try sky.draw_track(@panels, first_panel, time, edit @track_rng)
   is_crossing = @required.all(index => track.crosses(@panels[index]))
-  origin: Origin = if is_crossing { :crossing(@crossing_count) } else { :stray }
+  origin = if is_crossing { @crossing_count } else { stray_code }
 
   var required_times = List<Picoseconds>()
   for index, panel in @panels {
     arrival = draw_pulse_time(track, panel, edit @response_rng) else continue
-    @in_flight.push(Pulse { time: arrival, panel: index, origin }, is_earlier)
+    @in_flight.push(Sent { time: arrival, panel: index, origin, cause_time: time }, is_earlier)
     if is_crossing and @required.has(index) { required_times.push(arrival) }
   }
 
@@ -239,19 +273,20 @@ fn draw_jitter(deviation: Picoseconds, edit rng: Rng) -> Picoseconds {
 
 // An afterpulse is only sent now, so that it can't come before its cause even with no delay.
 fn Source.deliver_pulse(edit self) -> Pulse {
-  claim (old @in_flight).peek() == result
+  claim (old @in_flight).peek()?.pulse() == result
   claim every time: Int {
     if (old self).is_past(time) { @is_past(time) and result.time >= time }
   }
 
-  pulse = @in_flight.pop(is_earlier) else panic("a pulse is on its way")
-  panel = @panels[pulse.panel]
-  if pulse.origin is not :afterpulse and @afterpulse_rng.chance(panel.afterpulse_chance) {
+  sent = @in_flight.pop(is_earlier) else panic("a pulse is on its way")
+  @latest_cause = max(@latest_cause, sent.cause_time)
+  panel = @panels[sent.panel]
+  if sent.origin != afterpulse_code and @afterpulse_rng.chance(panel.afterpulse_chance) {
     delay: Delay = rounded(draw_wait(F64(panel.afterpulse_delay), edit @afterpulse_rng))
-    @in_flight.push(Pulse { ..pulse, time: pulse.time + delay, origin: :afterpulse }, is_earlier)
+    @in_flight.push(Sent { ..sent, time: sent.time + delay, origin: afterpulse_code }, is_earlier)
   }
 
-  pulse
+  sent.pulse()
 }
 
 fn rounded(delay: F64) -> Picoseconds {

@@ -231,6 +231,37 @@ test "a panel's efficiency takes nothing from its noise or its chance of an afte
   expect is_about(pulses.count(pulse => pulse.origin is :afterpulse), 2000.0 + 5000.0 * efficiency)
 }
 
+fn pulses_in(arrivals: [Arrival]) -> List<Pulse> {
+  arrivals.filter_map(arrival => if arrival is :pulse(pulse) { pulse } else { none })
+}
+
+test "a source that's stopped gives the pulses of a shorter run" {
+  jitter = each(0, 100 * microsecond, 2 * millisecond)
+  near = Panel { ..square, noise_rate: 5000.0, jitter }
+  far = Panel { ..near, x: 0.5, cable_delay: millisecond }
+  setup = Setup { ..bench_of([near, far], [0, 1]), seed: each(1, 2, 3) }
+
+  var source = Source.new(setup), arrivals = List<Arrival>()
+  count = each(1, 40, 500)
+  while pulses_in(arrivals).size < count { arrivals.push(source.next() else panic("it's long")) }
+  time = pulses_in(arrivals)[count - 1].time
+  end = source.stop(time)
+  expect time <= end <= time + 6 * jitter
+
+  // Noise stops at once, and particles at the end that was returned.
+  noise = arrivals_of(Setup { ..setup, duration: max(time + 1, 0) }).1
+  particles = arrivals_of(Setup { ..setup, duration: end + 1 }).1
+  expected = noise.filter(pulse => pulse.origin is :noise)
+    + particles.filter(pulse => pulse.origin is not :noise)
+  expect pulses_in(arrivals + (take source).list()) == expected.sorted_by(pulse => pulse.time)
+
+  // It only ends late for a particle whose pulse had come.
+  if end > time {
+    sooner = arrivals_of(Setup { ..setup, duration: end }).1
+    expect pulses_in(arrivals).any(pulse => not sooner.has(pulse))
+  }
+}
+
 // Returns something that each of the source's five generators chose.
 fn first_draws(seed: u64) -> List<Int> {
   var source = Source.new(Setup { ..bench_of([Panel { ..square, noise_rate: 1e4 }], [0]), seed })

@@ -1,6 +1,7 @@
 // Whole runs with a limit on their events.
 
 import ../cosmic { run }
+import ../recorder { Event }
 import ../report { Report }
 import ../setup { Check, Panel, Rule, Setup, nanosecond, microsecond, millisecond, second }
 
@@ -110,4 +111,41 @@ test "a last event that comes before the start took no time" {
   shaky = with_trusted(Panel { ..square, jitter: second })
   report = run(Setup { ..shaky, rule: Rule { required: [0], window: 0 }, max_events: 1 })
   expect report.events[0].time < 0 and report.counts.real == 1 and report.elapsed == 0
+}
+
+test "particles stop at the limit, however early jitter has them drawn" {
+  // This panel's pulses are all too late to have come, or else it makes none.
+  shaky = each(
+    Panel { ..square, x: 0.5, jitter: second, efficiency: 0.0 },
+    Panel { ..square, x: 0.5, jitter: second, cable_delay: 6 * second },
+  )
+
+  setup = Setup { ..stack, panels: [square, shaky, square], duration: longest }
+  report = run(Setup { ..setup, max_events: 1000 })
+  expect report.crossings.size == 1000
+
+  // The order of pulses in one picosecond depends on what else has been drawn.
+  shorter = run(Setup { ..setup, duration: report.elapsed + 1 })
+  expect report.events.map(in_panel_order) == shorter.events.map(in_panel_order)
+  expect report == Report { ..shorter, events: report.events, elapsed: report.elapsed }
+}
+
+fn in_panel_order(event: Event) -> Event {
+  Event { ..event, firings: event.firings.sorted_by(firing => firing.panel) }
+}
+
+test "a particle whose pulse came early keeps its event" {
+  shaky = with_trusted(Panel { ..square, jitter: 10 * millisecond })
+  setup = Setup { ..shaky, rule: Rule { required: [0], window: 0 }, duration: second }
+  whole = run(setup)
+  var early = 0
+  for index, event in whole.events {
+    report = run(Setup { ..setup, max_events: index + 1 })
+    expect report.events.size == index + 1 and report.events[index].truth == event.truth
+    :real(crossing) = event.truth else panic("there's no noise")
+    expect report.crossings[crossing] == whole.crossings[crossing]
+    early += Int(report.crossings[crossing].track.time > report.elapsed)
+  }
+
+  expect early > 50
 }

@@ -134,8 +134,12 @@ fn expect_checks(report: Report, setup: Setup, pulses: [Pulse]) {
   }
 }
 
+fn pulses_in(arrivals: [Arrival]) -> List<Pulse> {
+  arrivals.filter_map(arrival => if arrival is :pulse(pulse) { pulse } else { none })
+}
+
 fn expect_agreement(report: Report, setup: Setup, arrivals: [Arrival]) -> List<Outcome> {
-  pulses = arrivals.filter_map(arrival => if arrival is :pulse(pulse) { pulse } else { none })
+  pulses = pulses_in(arrivals)
   Prediction { events, outcomes, ignored, surplus } =
     model(setup, arrivals.size - pulses.size, pulses)
   expect report.events == events
@@ -263,6 +267,54 @@ test "checks of two panels agree with the model in a crowded run" {
   for result in report.checks[..2] {
     expect Verdict.all.all(verdict => result.verdicts.has(verdict))
   }
+
+  expect expect_limit(report, setup, 20).has(:missed(:recorder_full))
+}
+
+// Returns the source's arrivals if it's stopped at the pulse that makes the last allowed event.
+fn arrivals_within_limit(setup: Setup, limit: Int) -> List<Arrival> {
+  var source = Source.new(setup), arrivals = List<Arrival>(), pulses = List<Pulse>()
+  whole = Source.new(setup).list()
+  last = last_event_at(setup, pulses_in(whole), limit) else return whole
+  while pulses.size <= last and source.next() is some(arrival) {
+    arrivals.push(arrival)
+    if arrival is :pulse(pulse) { pulses.push(pulse) }
+  }
+
+  end = source.stop(pulses[last].time)
+  arrivals.retain(arrival => arrival is not :crossing(particle) or particle.track.time <= end)
+  arrivals + (take source).list()
+}
+
+// Returns the position of the pulse that makes the last allowed event, if there are that many.
+fn last_event_at(setup: Setup, pulses: [Pulse], limit: Int) -> Int? {
+  firings = List.filled_by(pulses.size, at => at).filter(at => fires(setup, pulses, at))
+  var kept = List<Int>()
+  for trigger in find_triggers(setup, pulses, firings) {
+    if kept.all(at => pulses[trigger.at].time - pulses[at].time >= setup.dead_time) {
+      kept.push(trigger.at)
+    }
+  }
+
+  kept.get(limit - 1)
+}
+
+// Compares a run that has a limit with the model, and with the whole run.
+fn expect_limit(whole: Report, setup: Setup, limit: Int) -> List<Outcome> {
+  limited = Setup { ..setup, max_events: limit }
+  report = run(limited)
+  expect report.events.map(event => Event { ..event, other_firings: [] })
+    == whole.events.first_items(limit).map(event => Event { ..event, other_firings: [] })
+
+  if whole.events.get(limit - 1) is some(last) {
+    expect report.elapsed == min(max(last.time, 0), setup.duration)
+  } else {
+    expect report == whole
+  }
+
+  // Checks only watch.
+  expect Report { ..report, checks: [] } == run(Setup { ..limited, checks: [] })
+  expect_agreement(report, limited, arrivals_within_limit(setup, limit))
 }
 
 // Its times are a few picoseconds, so that real pulses tie and land on the ends of windows too.
@@ -289,6 +341,7 @@ test "a whole run of four panels agrees with the model, under any rule" (
   dead_time: Tick,
   seed: u64,
   gates: List<Gate>,
+  limit: Limit,
 ) {
   chosen = [2, 0, 3, 1].filter(panel => is_required[panel])
   required: List<Int> = if chosen.is_empty() { [0, 1, 2, 3] } else { chosen }
@@ -307,4 +360,6 @@ test "a whole run of four panels agrees with the model, under any rule" (
 
   // Checks only watch.
   expect Report { ..report, checks: [] } == run(Setup { ..setup, checks: [] })
+
+  _ = expect_limit(report, setup, limit)
 }
