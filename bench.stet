@@ -11,7 +11,7 @@ import ./report {
   Counts, PanelCounts, Report, adds_up, agree, gives_credit, is_truthful, outcomes_of, tallies,
 }
 import ./setup { Panel, Picoseconds, Setup, makes_sense }
-import ./source { Arrival, Pulse }
+import ./source { Arrival, Pulse, is_cut_at, is_listed_by }
 
 pub type Bench {
   discriminators: List<Discriminator>,
@@ -88,6 +88,10 @@ pub inline fn Bench.receive(edit self, arrival: Arrival) {
   )
 
   claim identical(@setup, old @setup)
+  claim if (old @recorder).is_full() {
+    @recorder.filled_at() == (old @recorder).filled_at() and @recorder.is_full()
+  }
+
   claim @pulses == old @pulses + if arrival is :pulse(pulse) { [pulse] } else { [] }
   claim if (old self).is_up_to_date()
       and (arrival is not :pulse(pulse) or (old @pulses).all(each => each.time <= pulse.time)) {
@@ -102,6 +106,10 @@ pub inline fn Bench.receive(edit self, arrival: Arrival) {
 
 inline fn Bench.receive_pulse(edit self, pulse: Pulse) {
   claim @pulses == old @pulses + [pulse]
+  claim if (old @recorder).is_full() {
+    times_of(@recorder.events) == times_of(old @recorder.events)
+  }
+
   claim if (old self).is_up_to_date() and (old @pulses).all(each => each.time <= pulse.time) {
     @is_up_to_date()
   }
@@ -182,6 +190,7 @@ fn Bench.receive_trigger(edit self, trigger: Trigger, truth: Truth) {
 
   claim times_of(@recorder.events) == times_of(old @recorder.events)
     or times_of(@recorder.events) == times_of(old @recorder.events) + [trigger.time]
+  claim if (old @recorder).is_full() { @recorder.events == old @recorder.events }
   claim keeps_outcomes(old @ledger.outcomes, @ledger.outcomes)
 
   outcome = @recorder.offer(trigger, truth)
@@ -205,11 +214,25 @@ fn truth_of(firings: [Pulse], required: [Int]) -> Truth {
 }
 
 // Takes back the crossings after this time. None of their pulses may have arrived.
-pub fn Bench.forget_after(edit self, end: Picoseconds) { @ledger.forget_after(end) }
+pub fn Bench.forget_after(edit self, end: Picoseconds) {
+  claim is_cut_at(@ledger.tracks, old @ledger.tracks, end)
+  claim if (old self).is_up_to_date() { @is_up_to_date() }
+  claim if (old self).is_checked()
+      and @pulses.all(pulse => is_listed_by(pulse, old @ledger.tracks, end)) {
+    @is_checked()
+  }
+
+  @ledger.forget_after(end)
+}
 
 // Call this once every pulse has arrived.
 pub fn Bench.finish(take self) -> Report {
   claim result.events == old @recorder.events
+  claim result.elapsed == match (old @recorder).filled_at() {
+    some(time) => min(max(time, 0), old @duration)
+    none => old @duration
+  }
+
   claim result.counts.ignored_triggers == old @recorder.ignored_triggers
   claim result.counts.surplus_triggers == old @recorder.surplus_triggers
   claim if (old self).is_up_to_date() {

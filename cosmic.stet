@@ -4,13 +4,14 @@ import ./bench { Bench }
 import ./checker { has_totals }
 import ./coincidence { is_in_order, meets_rule }
 import ./expected {
-  are_results_of, has_singles, misses_nothing, records_all, required_firings, triggers_of,
+  are_results_of, has_singles, limit_reached_at, misses_nothing, records_all, required_firings,
+  triggers_of,
 }
 import ./recorder { are_apart }
 import ./report { Counts, Report, adds_up, agree, gives_credit, is_truthful, outcomes_of, tallies }
 import ./setup { Setup, Problem, makes_sense }
 import ./sky { Track }
-import ./source { Source, crosses_all, delivered_pulses, drawn_crossings }
+import ./source { Source, crosses_all, delivered_pulses, drawn_crossings, is_cut_at, is_listed_by }
 
 // Runs the bench for the setup's duration or until it has `max_events` events, and then until the
 // last pulse has arrived.
@@ -44,12 +45,36 @@ export fn run(setup: Setup) -> Report fails Problem {
   // Each panel's singles count all of its pulses, and those of them that fired it.
   claim if succeeds { has_singles(result.panels, delivered_pulses(), setup.panels) }
 
-  // Every particle that crosses the required panels is listed, once, and no other is.
+  // Every particle that crosses the required panels is listed, once, and no other is. A run that
+  // reaches its limit may leave out the last that were drawn, if they come after its last event.
   claim if succeeds {
-    identical(
-      result.crossings.map(crossing => crossing.track),
-      drawn_crossings(setup.panels, setup.rule.required),
-    )
+    listed = result.crossings.map(crossing => crossing.track)
+    drawn = drawn_crossings(setup.panels, setup.rule.required)
+    match limit_reached_at(result.events, setup) {
+      some(time) => is_cut_at(listed, drawn, time)
+      none => identical(listed, drawn)
+    }
+  }
+
+  // A crossing that's left out has no part in the results, since none of its pulses arrived.
+  claim if succeeds {
+    every pulse in delivered_pulses() {
+      pulse.origin is not :crossing(index) or index < result.crossings.size
+    }
+  }
+
+  // A run never has more events than its limit, and is only stopped early if it has that many.
+  claim if succeeds and setup.max_events is some(limit) { result.events.size <= limit }
+  claim if succeeds {
+    Source.stop.calls.size == if setup.max_events == result.events.size { 1 } else { 0 }
+  }
+
+  // It took until the event that reached the limit, or else for its duration, and never longer.
+  claim if succeeds {
+    result.elapsed == match limit_reached_at(result.events, setup) {
+      some(time) => min(max(time, 0), setup.duration)
+      none => setup.duration
+    }
   }
 
   // The tracks and pulses above come from one source, which has this setup and is read to its end.
@@ -105,7 +130,19 @@ export fn run(setup: Setup) -> Report fails Problem {
 
   while source.next() is some(arrival) {
     invariant identical(source.panels, panels) and source.required == setup.rule.required
-    invariant identical(bench.ledger.tracks, drawn_crossings(panels, setup.rule.required))
+    invariant is_stopped == bench.recorder.is_full() and (source.is_stopped() or not is_stopped)
+    invariant Source.stop.calls.size == if is_stopped { 1 } else { 0 }
+    invariant match bench.recorder.filled_at() {
+      some(time) =>
+        is_cut_at(bench.ledger.tracks, drawn_crossings(panels, setup.rule.required), time)
+      none => identical(bench.ledger.tracks, drawn_crossings(panels, setup.rule.required))
+    }
+
+    invariant source.has_crossings(bench.ledger.tracks)
+    invariant bench.pulses.all(
+      pulse => is_listed_by(pulse, bench.ledger.tracks, source.latest_cause)
+    )
+    invariant bench.duration == setup.duration
     invariant identical(bench.setup, setup) and bench.pulses == delivered_pulses()
     invariant every pulse in bench.pulses { source.is_past(pulse.time) }
     invariant is_in_order(bench.pulses) and bench.is_up_to_date() and bench.is_checked()

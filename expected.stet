@@ -112,6 +112,11 @@ pub spec fn misses_nothing(events: [Event], firings: [Pulse], setup: Setup) -> B
   }
 }
 
+// The time of the last event, if there are as many as the limit.
+pub spec fn limit_reached_at(events: [Event], setup: Setup) -> Int? {
+  if setup.max_events == events.size { events.last()?.time } else { none }
+}
+
 // The limit was reached before this time.
 pub spec fn is_over(events: [Event], time: Int, setup: Setup) -> Bool {
   setup.max_events == events.size and events.all(event => event.time < time)

@@ -2,7 +2,7 @@
 
 import ./setup { Picoseconds }
 import ./sky { Track }
-import ./source { Origin, Particle }
+import ./source { Origin, Particle, is_cut_at }
 
 // Why a particle wasn't recorded. The first two are its own doing, and come before the others.
 // Among those, it's whichever happened first.
@@ -62,9 +62,15 @@ pub fn Ledger.settle(edit self, index: Size, outcome: Outcome) {
 
 // Takes back the crossings after this time, which the run stopped too early to see.
 pub fn Ledger.forget_after(edit self, end: Picoseconds) {
+  claim is_cut_at(@tracks, old @tracks, end) and @outcomes == (old @outcomes)[..@tracks.size]
+  claim (old @outcomes)[@tracks.size..].all(outcome => outcome is not some(:recorded(_)))
+
   while @tracks.last() is some(track) and track.time > end {
+    invariant is_cut_at(@tracks, old @tracks, end) and @outcomes == (old @outcomes)[..@tracks.size]
+    invariant (old @outcomes)[@tracks.size..].all(outcome => outcome is not some(:recorded(_)))
+
     @tracks.pop()
-    @outcomes.pop()
+    if @outcomes.pop() is some(some(:recorded(_))) { panic("a recorded particle is in the run") }
   }
 }
 

@@ -29,7 +29,8 @@ pub type Recorder {
   pub readonly surplus_triggers: Size = 0,
   // The latest firings of the panels that aren't required.
   recent: Deque<Pulse> = Deque(),
-} where dead_time >= 0
+} where dead_time >= 0 and (max_events is not some(limit) or limit >= 1)
+  claim @max_events is not some(limit) or @events.size <= limit
   claim are_apart(@events, @dead_time)
 
 // No event comes in the dead time of an earlier one.

@@ -42,6 +42,13 @@ pub spec fn crosses_all(track: Track, panels: [Panel], required: [Int]) -> Bool 
   every index in required { panels.get(index) is some(panel) and track.crosses(panel) }
 }
 
+// They're the first of the tracks, and leave out only ones that come after the end.
+pub spec fn is_cut_at(kept: [Track], tracks: [Track], end: Int) -> Bool {
+  kept.size <= tracks.size
+    and identical(kept, tracks[..kept.size])
+    and every index in kept.size..tracks.size { tracks[index].time > end }
+}
+
 // The pulses that a source has given so far, in order.
 pub spec fn delivered_pulses() -> [Pulse] {
   Source.next.calls.flat_map(call => if call.result is some(some(:pulse(pulse))) {
@@ -92,7 +99,7 @@ pub type Source {
   max_lead: Picoseconds,
   in_flight: Heap<Sent> = Heap(),
   // The latest `cause_time` of the pulses that have arrived.
-  latest_cause: Picoseconds = 0,
+  pub readonly latest_cause: Picoseconds = 0,
   crossing_count: Size = 0,
 }
   claim is_heap(@in_flight.items(), is_earlier)
@@ -104,6 +111,22 @@ pub spec fn Source.is_past(self, time: Int) -> Bool {
   (@particles.next_time is not some(particle) or particle - @max_lead >= time)
     and (@noise.next_time is not some(noise) or noise >= time)
     and @in_flight.items().all(pulse => pulse.time >= time)
+}
+
+pub spec fn Source.is_stopped(self) -> Bool {
+  @particles.next_time is none and @noise.next_time is none
+}
+
+// These are its crossings, and each of their pulses that's on its way has its own one's time.
+pub spec fn Source.has_crossings(self, tracks: [Track]) -> Bool {
+  (@is_stopped() or @crossing_count == tracks.size) and every sent in @in_flight.items() {
+    sent.origin < 0 or (sent.origin < tracks.size and tracks[sent.origin].time == sent.cause_time)
+  }
+}
+
+// If the pulse is a crossing's, that's one of these, and it came by this time.
+pub spec fn is_listed_by(pulse: Pulse, tracks: [Track], time: Int) -> Bool {
+  pulse.origin is not :crossing(index) or (index < tracks.size and tracks[index].time <= time)
 }
 
 pub fn Source.new(setup: Setup) -> Source {
@@ -170,10 +193,28 @@ pub Source is Iterator {
       @particles.next_time is none and @noise.next_time is none and @in_flight.is_empty()
     }
 
+    // Once it has stopped, it only has pulses to give.
+    claim if (old self).is_stopped() { @is_stopped() and result is not some(:crossing(_)) }
+
+    // A crossing's pulse names a crossing that has been given, and isn't past `latest_cause`.
+    claim @latest_cause >= old @latest_cause
+    claim every tracks: [Track] {
+      if (old self).has_crossings(tracks) {
+        @has_crossings(
+          tracks + if result is some(:crossing(particle)) { [particle.track] } else { [] }
+        ) and (result is not some(:pulse(pulse)) or is_listed_by(pulse, tracks, @latest_cause))
+      }
+    }
+
     loop {
       // It only goes around again after noise or a stray, which can't arrive in the past.
       invariant every time: Int {
         if (old self).is_past(time) { @is_past(time) }
+      }
+
+      invariant if (old self).is_stopped() { @is_stopped() }
+      invariant every tracks: [Track] {
+        if (old self).has_crossings(tracks) { @has_crossings(tracks) }
       }
 
       // The earliest that a pulse could arrive from each of the three places.
@@ -200,6 +241,16 @@ pub Source is Iterator {
 // Particles are drawn early, to allow for jitter, so this takes back the ones after the time that
 // it returns. That's later than `time` if such a particle's pulse has arrived already.
 pub fn Source.stop(edit self, time: Picoseconds) -> Picoseconds {
+  claim @is_stopped() and result == max(time, @latest_cause)
+  claim every past: Int {
+    if (old self).is_past(past) { @is_past(past) }
+  }
+
+  // No pulse is left of a crossing that's taken back.
+  claim every tracks: [Track], kept: [Track] {
+    if (old self).has_crossings(tracks) and is_cut_at(kept, tracks, result) { @has_crossings(kept) }
+  }
+
   @particles.stop()
   @noise.stop()
   end = max(time, @latest_cause)
@@ -212,6 +263,10 @@ fn is_earlier(a: Sent, b: Sent) -> Bool { a.time < b.time }
 fn Source.send_noise(edit self) {
   claim every time: Int {
     if (old self).is_past(time) { @is_past(time) }
+  }
+
+  claim every tracks: [Track] {
+    if (old self).has_crossings(tracks) { @has_crossings(tracks) }
   }
 
   (time, panel) = @noise.advance()
@@ -230,6 +285,12 @@ fn Source.send_particle(edit self) -> Particle? {
     drawn_crossings(@panels, @required),
     if result is some(particle) { [particle.track] } else { [] },
   )
+
+  claim every tracks: [Track] {
+    if (old self).has_crossings(tracks) {
+      @has_crossings(tracks + if result is some(particle) { [particle.track] } else { [] })
+    }
+  }
 
   (time, first_panel) = @particles.advance()
   track = try sky.draw_track(@panels, first_panel, time, edit @track_rng)
@@ -276,6 +337,12 @@ fn Source.deliver_pulse(edit self) -> Pulse {
   claim (old @in_flight).peek()?.pulse() == result
   claim every time: Int {
     if (old self).is_past(time) { @is_past(time) and result.time >= time }
+  }
+
+  claim every tracks: [Track] {
+    if (old self).has_crossings(tracks) {
+      @has_crossings(tracks) and is_listed_by(result, tracks, @latest_cause)
+    }
   }
 
   sent = @in_flight.pop(is_earlier) else panic("a pulse is on its way")
