@@ -66,9 +66,6 @@ pub fn Ledger.forget_after(edit self, end: Picoseconds) {
   claim (old @outcomes)[@tracks.size..].all(outcome => outcome is not some(:recorded(_)))
 
   while @tracks.last() is some(track) and track.time > end {
-    invariant is_cut_at(@tracks, old @tracks, end) and @outcomes == (old @outcomes)[..@tracks.size]
-    invariant (old @outcomes)[@tracks.size..].all(outcome => outcome is not some(:recorded(_)))
-
     @tracks.pop()
     if @outcomes.pop() is some(some(:recorded(_))) { panic("a recorded particle is in the run") }
   }

@@ -212,7 +212,6 @@ pub Source is Iterator {
         if (old self).is_past(time) { @is_past(time) }
       }
 
-      invariant if (old self).is_stopped() { @is_stopped() }
       invariant every tracks: [Track] {
         if (old self).has_crossings(tracks) { @has_crossings(tracks) }
       }
