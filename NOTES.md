@@ -17,7 +17,7 @@
 10. Checks only watch. With any checks or none, a seed gives the same events, other panels' firings, crossings, counts and singles.
 11. A run records the first `max_events` of the events that the same setup records without a limit, or all of them if there are fewer. They have the same times, truth and triggering firings.
 12. Without a limit, or with one that isn't reached, a run gives the same results, and `elapsed` is the duration. If the limit is reached, `elapsed` is the last event's time, but never less than 0 or more than the duration.
-13. A run that stops early costs only the time and memory of the part that it ran.
+13. A run that stops early costs only the time and memory of the part that it ran, which includes looking ahead by six standard deviations of the largest jitter.
 
 ## Other rules
 - A rule names the panels that must all fire. It has no vetoes, and no "any two of three".
@@ -41,6 +41,6 @@
 - An ignored trigger has no gates. Neither the dead time nor the end of the run cuts a gate short. Gates may overlap, and a firing counts in every gate that it falls in, even if it's in the same picosecond as the trigger.
 - A reading is the panel's first firing in the gate, whatever made it. So a `seen` event's reading may be an earlier firing than its particle's. Of firings in the same picosecond, it's the one that was taken first.
 - A check is refused if its panel doesn't exist or is required, if either end is more than an hour from the event or isn't a number, or if it closes before it opens. The ends are rounded to whole picoseconds first. Checks are looked at after the rest of the setup, and the reason names the first bad one, counting from 0.
-- Accidents count toward `max_events`, and ignored triggers don't. A limit under 1 is refused.
-- The event that reaches `max_events` has its dead time like any other. A trigger after that dead time is surplus, and starts no dead time of its own.
+- A `max_events` under 1 is refused.
+- A surplus trigger uses up its firings, but has no gates and starts no dead time.
 - If jitter has brought a pulse ahead of its particle by the time that `max_events` stops the run, particles go on until the latest such particle has come. That's at most six standard deviations of the largest jitter after the last event. Noise still stops at that event.

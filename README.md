@@ -53,6 +53,7 @@ int main() {
 - `crossings()`, with the track of each particle that crossed all of the required panels, and either its event or why it was missed.
 - `counts()`, with the totals, and `panels()`, with each panel's singles.
 - `checks()`, with what each of the setup's checks found, as described below.
+- `elapsed()`, which is how long the run took, in picoseconds. Divide a count by it to get a rate.
 
 | A particle is missed as | When |
 |-|-|
@@ -61,6 +62,25 @@ int main() {
 | `piled_up` | One of its pulses overlapped an earlier one, so that panel didn't fire |
 | `preempted` | Another trigger used one of its firings before the rest had come |
 | `recorder_busy` | It made a trigger during the dead time |
+| `recorder_full` | It made a trigger after the run had `max_events` events, and after the last one's dead time |
+
+## Stop at a number of events
+To find how long to book the bench for 10,000 events, give the longest duration and let `max_events` end the run:
+
+```cpp
+const cosmic::Run booking({.panels = {top, bottom},
+                           .rule = {.required = {0, 1}, .window = 50ns},
+                           .dead_time = 10ms,
+                           .duration = 100 * 24h,
+                           .max_events = 10'000});
+std::cout << booking.events().size() << " events take " << cosmic::Time(booking.elapsed()) / 1min << " minutes\n";
+```
+
+The events are the first of those that the setup would record without a limit. Accidents count toward it, and ignored triggers don't. `elapsed()` is the last event's time, but never less than 0 or more than the duration. If the duration comes first, there are fewer events, and `elapsed()` is the duration.
+
+Particles and noise stop at that last event, and all of the results are those of the shorter run. Pulses that are on their way still arrive, so the last event has its whole readout and its gates. Those pulses can make more triggers. One that comes after the last dead time is counted in `counts().surplus_triggers`, and its particle is missed as `recorder_full`.
+
+The run only costs the time and memory of the part that it ran. Jitter can bring a pulse ahead of its particle, so that includes looking ahead by six standard deviations of the largest jitter. If a later particle's pulse has already arrived at the stop, the crossings and singles go on as far as that particle.
 
 ## Check a panel
 A check names a panel outside the rule, and gives it a gate of its own around each recorded event. The gate's ends are measured from the event's time. Both are included, and either may be negative. A panel may have many checks, so one run can scan its delay:
@@ -118,12 +138,12 @@ A setup is refused if it's outside the limits, and for no other reason. The rest
 **Events**
 - Each event holds a firing of every required panel, within the window that ends at the event's time.
 - No two events are closer than the dead time.
-- No trigger is lost or made up. Given the run's pulses, the events' times and firings, the count of ignored triggers and each panel's singles are exactly those that [expected.stet](expected.stet) defines. That covers pulses that overlap, the window and the dead time.
-- Whenever the required panels have all fired within a window, there's an event then, or at most a window and a dead time earlier.
+- No trigger is lost or made up. Given the run's pulses, the events' times and firings, the counts of ignored and surplus triggers and each panel's singles are exactly those that [expected.stet](expected.stet) defines. That covers pulses that overlap, the window, the dead time and `max_events`.
+- Whenever the required panels have all fired within a window, unless the limit was reached before that, there's an event then, or at most a window and a dead time earlier.
 - An event is called real exactly when it holds one crossing's firings in every required panel.
 
 **Particles**
-- The listed crossings are exactly the tracks drawn from the sky that cross all of the required panels, once each and in order.
+- The listed crossings are exactly the tracks drawn from the sky that cross all of the required panels, once each and in order. A run that reaches its limit may leave out the last ones drawn, but only if they come after its last event and none of their pulses arrived.
 - Each count of real events, accidents or misses matches its list. The real events and the misses add up to the number of crossings, and the real events and the accidents to the number of events.
 - Real events and recorded crossings pair off.
 
@@ -133,16 +153,22 @@ A setup is refused if it's outside the limits, and for no other reason. The rest
 - An event is `seen` exactly when it's real and its own particle fired the panel in the gate. The other verdicts follow the table too, except that `went_past` is only given if the particle made no pulse there. That a particle makes none in a panel that it doesn't cross is only tested.
 - Each total matches the verdicts and readings, and the six verdicts' totals add up to the number of events.
 
+**The limit**
+- The events are the first `max_events` of those that the run's pulses would make without a limit, or all of them if there are fewer.
+- The particles and the noise are only stopped early in a run that reaches its limit, and only such a run has surplus triggers.
+- `elapsed` is the last event's time, kept from 0 to the duration, if the limit is reached. Otherwise it's the duration.
+
 **Pulses**
 - They reach the electronics in order of time, and jitter is never over six standard deviations.
-- A run doesn't end while a pulse is still on its way.
-- Two setups that differ only in the window, the dead time, the pulse widths or the checks start with identical sources of pulses, so a seed gives them the same pulses.
+- A run doesn't end while a pulse is still on its way. That a limit only takes back the pulses of particles after the stop is only tested.
+- Two setups that differ only in the window, the dead time, the pulse widths, the checks or `max_events` start with identical sources of pulses, so a seed gives them the same pulses until one reaches its limit.
 
 The proofs start from the tracks and pulses that were drawn. They don't say that those are the right ones, and they take the library's own word for whether a track crosses a panel and for what made a pulse. Nor do they say that a run returns.
 
 ## What's checked in every run
 Some of the proofs rest on these checks. One that failed would stop the run with an exception.
 - A particle that makes a trigger hasn't been counted already, and none is left uncounted. So "counted exactly once" is partly checked and partly proved.
+- A recorded particle is never among those that a limit leaves out. The pairing of events and crossings rests on this.
 - A recorded particle makes at most one pulse in a checked panel. The verdicts rest on this.
 - No flight time, wait for an afterpulse, or gap between random times is negative. The order of the pulses rests on this.
 
@@ -152,7 +178,8 @@ Some of the proofs rest on these checks. One that failed would stop the run with
 - That the rates match the formulas for telescopes and accidents, with two panels and with more, and for pile-up and dead time.
 - That each miss has the right reason, and that the other panels are read out. These are compared with a slow model.
 - That checks change nothing else in a run, which is compared with the same run without them.
-- The allowances for memory.
+- That a run with a limit has the same first events as one without, which is compared with that run, and that its particles and noise stop when they should.
+- The allowances for memory, and that a run which stops early costs no more than it ran.
 - That a seed repeats its run, that another seed changes every random part, and that a seed's tracks don't depend on how the panels respond.
 - That a setup within the limits runs to its end, and that a refusal names the right setting or check.
 - The C++ interface and the caller. A run through cosmic.hpp is compared with one through the C interface, on a bench where every setting matters.
