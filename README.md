@@ -80,7 +80,7 @@ The events are the first of those that the setup would record without a limit. A
 
 Particles and noise stop at that last event, and all of the results are those of the shorter run. Pulses that are on their way still arrive, so the last event has its whole readout and its gates. Those pulses can make more triggers. One that comes after the last dead time is counted in `counts().surplus_triggers`, and its particle is missed as `recorder_full`.
 
-The run only costs the time and memory of the part that it ran. Jitter can bring a pulse ahead of its particle, so that includes looking ahead by six standard deviations of the largest jitter. If a later particle's pulse has already arrived at the stop, the crossings and singles go on as far as that particle.
+The run only costs the time and memory of the part that it ran. Jitter can bring a pulse ahead of its particle, so that includes looking ahead by six standard deviations of the largest jitter. If a later particle's pulse has already arrived at the stop, the crossings and singles go on as far as that particle. That's next to nothing with nanoseconds of jitter, but spoils the rates if a panel's jitter is anywhere near the length of the run.
 
 ## Check a panel
 A check names a panel outside the rule, and gives it a gate of its own around each recorded event. The gate's ends are measured from the event's time. Both are included, and either may be negative. A panel may have many checks, so one run can scan its delay:
@@ -155,7 +155,7 @@ A setup is refused if it's outside the limits, and for no other reason. The rest
 
 **The limit**
 - The events are the first `max_events` of those that the run's pulses would make without a limit, or all of them if there are fewer.
-- The particles and the noise are only stopped early in a run that reaches its limit, and only such a run has surplus triggers.
+- Only a run that reaches its limit tells the particles and the noise to stop early, or has surplus triggers.
 - `elapsed` is the last event's time, kept from 0 to the duration, if the limit is reached. Otherwise it's the duration.
 
 **Pulses**
