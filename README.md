@@ -135,35 +135,36 @@ A checked panel's firings are held for as long as its earliest gate opens before
 ## What's proved
 A setup is refused if it's outside the limits, and for no other reason. The rest holds for every run that returns.
 
+The proofs start from the tracks that a run drew and the pulses that reached its electronics. They take the library's own word for whether a track crosses a panel, and for what made a pulse. It's only tested that those are the right tracks and pulses: that they start and stop when they should, and that no pulse is added or lost on the way.
+
 **Events**
 - Each event holds a firing of every required panel, within the window that ends at the event's time.
 - No two events are closer than the dead time.
 - No trigger is lost or made up. Given the run's pulses, the events' times and firings, the counts of ignored and surplus triggers and each panel's singles are exactly those that [expected.stet](expected.stet) defines. That covers pulses that overlap, the window, the dead time and `max_events`.
-- Whenever the required panels have all fired within a window, unless the limit was reached before that, there's an event then, or at most a window and a dead time earlier.
-- An event is called real exactly when it holds one crossing's firings in every required panel.
+- Until the limit is reached, whenever the required panels all fire within a window, there's an event then, or at most a window plus the dead time earlier.
+- An event is called real exactly when it holds a firing by the same particle in every required panel.
 
 **Particles**
-- The listed crossings are exactly the tracks drawn from the sky that cross all of the required panels, once each and in order. A run that reaches its limit may leave out the last ones drawn, but only if they come after its last event and none of their pulses arrived.
+- Every track that's drawn and crosses all of the required panels is listed once, in order, and no other is. A run that reaches `max_events` may leave out the last ones drawn, but only if they come after its last event and none of their pulses arrived.
 - Each count of real events, accidents or misses matches its list. The real events and the misses add up to the number of crossings, and the real events and the accidents to the number of events.
-- Real events and recorded crossings pair off.
+- Each real event has exactly one recorded crossing, and each recorded crossing has exactly one real event.
 
 **Checks**
 - Each check has one result, in the order given, with one reading and one verdict for each event.
 - An event has a reading exactly when the panel fired in its gate, and the reading is the first such firing.
-- An event is `seen` exactly when it's real and its own particle fired the panel in the gate. The other verdicts follow the table too, except that `went_past` is only given if the particle made no pulse there. That a particle makes none in a panel that it doesn't cross is only tested.
+- An event is `seen` exactly when it's real and its own particle fired the panel in the gate. The other verdicts follow the table too, provided that a particle makes no pulse in a panel that it doesn't cross, which is only tested.
 - Each total matches the verdicts and readings, and the six verdicts' totals add up to the number of events.
 
 **The limit**
-- The events are the first `max_events` of those that the run's pulses would make without a limit, or all of them if there are fewer.
-- Only a run that reaches its limit tells the particles and the noise to stop early, or has surplus triggers.
-- `elapsed` is the last event's time, kept from 0 to the duration, if the limit is reached. Otherwise it's the duration.
+- A run records the first `max_events` events that its own pulses make, or all of them if there are fewer. That a run without the limit starts with the same events is only tested.
+- The limit stops nothing, and there are no surplus triggers, unless the run has `max_events` events.
+- If the limit is reached, `elapsed` is the last event's time, but never less than 0 or more than the duration. Otherwise it's the duration.
 
 **Pulses**
-- They reach the electronics in order of time, and jitter is never over six standard deviations.
-- A run doesn't end while a pulse is still on its way. That a limit only takes back the pulses of particles after the stop is only tested.
-- Two setups that differ only in the window, the dead time, the pulse widths, the checks or `max_events` start with identical sources of pulses, so a seed gives them the same pulses until one reaches its limit.
-
-The proofs start from the tracks and pulses that were drawn. They don't say that those are the right ones, and they take the library's own word for whether a track crosses a panel and for what made a pulse. Nor do they say that a run returns.
+- They reach the electronics in order of time.
+- The jitter that's drawn for a pulse is never over six standard deviations.
+- A run doesn't end while it still holds a pulse that's on its way.
+- Changing the window, the dead time, the pulse widths, the checks or `max_events` doesn't change how a seed's pulses are drawn, until a run reaches its limit.
 
 ## What's checked in every run
 Some of the proofs rest on these checks. One that failed would stop the run with an exception.
