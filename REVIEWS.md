@@ -5,7 +5,7 @@ I found no wrong event, count or verdict, and no panic. There's one small bug, i
 
 ### What I tried
 All of it went through cosmic.hpp and a release build.
-- 30,000 random benches, with delays from a picosecond to an hour and many ties. The singles, the readout and the `out_of_window` misses matched those worked out from the pulses. 137,000 limited runs of them had the right first events, and 14,000 without jitter were also compared with a run of that shorter duration, and matched.
+- 30,000 random benches, with delays from a picosecond to 50 minutes and many ties. The singles, the readout and the `out_of_window` misses matched those worked out from the pulses. 137,000 limited runs of them had the right first events, and 14,000 without jitter were also compared with a run of that shorter duration, and matched.
 - 150 random layouts against a separate simulation of the sky, and the mean and spread of `elapsed` over 4,000 seeds against the formula.
 - The allowance for memory on 1,000 ordinary benches, running out of memory at thousands of points, 16 threads at once, and a caller with other floating-point modes.
 - The time taken with up to 1,000 panels or gates, README.md's examples, and odd arguments to the caller.
