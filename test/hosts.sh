@@ -6,11 +6,23 @@ stet build --lib c cosmic.stet -o dist/c
 (cd dist/c && cc -O2 -c cosmic_rt.c cosmic_try.c && ar rs libcosmic.a cosmic_rt.o cosmic_try.o)
 
 build() {
-  g++ -std=c++20 -O2 -Wall -Wextra -Werror -Idist/c "hosts/cpp/$1.cpp" dist/c/libcosmic.a -pthread -o "dist/$1"
+  g++ -std=c++20 -O2 -Wall -Wextra -Werror -Idist/c -Idist "hosts/cpp/$1.cpp" dist/c/libcosmic.a -pthread -o "dist/$1"
 }
 
 build tests
 dist/tests
+
+# Prints the C++ under one of README.md's headings.
+example() {
+  awk -v heading="## $1" '
+    /^## / { is_wanted = $0 == heading }
+    /^```/ { is_code = $0 == "```cpp"; next }
+    is_wanted && is_code' README.md
+}
+
+example 'Stop at a number of events' >dist/booking.inc
+build booking_tests
+dist/booking_tests
 
 # The caller's table has to add up, and its accidents have to be near the 38 that its rates predict
 # in a quarter of an hour.

@@ -1,0 +1,54 @@
+// Tests README.md's example of booking the bench, which test/hosts.sh copies to booking.inc.
+#include <sys/resource.h>
+
+#include <cstdio>
+#include <cstdlib>
+#include <iostream>
+#include <sstream>
+#include <thread>
+
+#include "cosmic.hpp"
+
+using namespace std::chrono_literals;
+
+namespace {
+
+[[noreturn]] void fail(const std::string &why) {
+  std::fprintf(stderr, "README.md's booking %s\n", why.c_str());
+  std::_Exit(1);
+}
+
+// Ends the tests before a runaway example fills the machine.
+void watch_memory(std::stop_token stop) {
+  for (; !stop.stop_requested(); std::this_thread::sleep_for(10ms)) {
+    rusage usage;
+    getrusage(RUSAGE_SELF, &usage);
+    if (usage.ru_maxrss > 500'000) fail("took over 500 MB");
+  }
+}
+
+// Returns what the example tells its user.
+std::string book(const cosmic::Panel &top, const cosmic::Panel &bottom) {
+  std::ostringstream told;
+  const auto out = std::cout.rdbuf(told.rdbuf()), err = std::cerr.rdbuf(told.rdbuf());
+#include "booking.inc"
+  std::cout.rdbuf(out);
+  std::cerr.rdbuf(err);
+  return told.str();
+}
+
+void expect_out_of_memory(const cosmic::Panel &top, const cosmic::Panel &bottom) {
+  const std::string told = book(top, bottom);
+  if (told.find("memory") == told.npos) fail("didn't say that it ran out of memory, but: " + told);
+}
+
+const cosmic::Panel plain = {.width = 1, .length = 1};
+
+void a_wrong_cable_is_reported() { expect_out_of_memory(plain, {.width = 1, .length = 1, .cable_delay = 100ns}); }
+
+}  // namespace
+
+int main() {
+  const std::jthread watcher(watch_memory);
+  a_wrong_cable_is_reported();
+}
