@@ -6,10 +6,11 @@ stet build --lib c cosmic.stet -o dist/c
 (cd dist/c && cc -O2 -c cosmic_rt.c cosmic_try.c && ar rs libcosmic.a cosmic_rt.o cosmic_try.o)
 
 build() {
-  g++ -std=c++20 -O2 -Wall -Wextra -Werror -Idist/c -Idist "hosts/cpp/$1.cpp" dist/c/libcosmic.a -pthread -o "dist/$1"
+  g++ -std=c++20 -O2 -Wall -Wextra -Werror -Idist/c -Idist -Ihosts/cpp "$1" dist/c/libcosmic.a -pthread \
+    -o "dist/$(basename "$1" .cpp)"
 }
 
-build tests
+build hosts/cpp/tests.cpp
 dist/tests
 
 # Prints the C++ under one of README.md's headings.
@@ -20,13 +21,24 @@ example() {
     is_wanted && is_code' README.md
 }
 
+# The examples run as shown. The later ones go on from the first, so they go inside its main.
+{
+  example 'Call it' | sed '$d'
+  example 'Stop at a number of events'
+  example 'Check a panel'
+  echo '}'
+} >dist/examples.cpp
+build dist/examples.cpp
+dist/examples >dist/examples.txt
+grep -q '^10000 events take 72\.4[0-9]* minutes$' dist/examples.txt
+
 example 'Stop at a number of events' >dist/booking.inc
-build booking_tests
+build hosts/cpp/booking_tests.cpp
 dist/booking_tests
 
 # The caller's table has to add up, and its accidents have to be near the 38 that its rates predict
 # in a quarter of an hour.
-build panel_check
+build hosts/cpp/panel_check.cpp
 table=$(dist/panel_check 0.25)
 echo "$table" | awk '
   /^Crossings/ { crossings = $NF }

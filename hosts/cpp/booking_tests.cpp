@@ -46,9 +46,27 @@ const cosmic::Panel plain = {.width = 1, .length = 1};
 
 void a_wrong_cable_is_reported() { expect_out_of_memory(plain, {.width = 1, .length = 1, .cable_delay = 100ns}); }
 
+// Each of these benches records too little to reach the limit, and fills the memory in another way.
+void any_bench_that_falls_short_is_reported() {
+  const cosmic::Panel slips[] = {
+      {.width = 1, .length = 1, .efficiency = 0},  // no_pulse
+      {.width = 1, .length = 1, .jitter = 1s},  // out_of_window
+      {.width = 1, .length = 1, .pulse_width = 20s},  // piled_up
+      {.x = 5, .width = 1, .length = 1, .noise_rate = 1e6, .cable_delay = 1h},  // pulses on their way
+  };
+  for (const cosmic::Panel &slip : slips) {
+    expect_out_of_memory(plain, slip);
+    expect_out_of_memory(slip, plain);
+  }
+
+  // These are 30 cm given as meters, so nearly every particle finds the recorder busy.
+  expect_out_of_memory({.width = 30, .length = 30}, {.width = 30, .length = 30});
+}
+
 }  // namespace
 
 int main() {
   const std::jthread watcher(watch_memory);
+  any_bench_that_falls_short_is_reported();
   a_wrong_cable_is_reported();
 }
