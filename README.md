@@ -68,13 +68,20 @@ int main() {
 To find how long to book the bench for 10,000 events, give the longest duration and let `max_events` end the run:
 
 ```cpp
-const cosmic::Run booking({.panels = {top, bottom},
-                           .rule = {.required = {0, 1}, .window = 50ns},
-                           .dead_time = 10ms,
-                           .duration = 100 * 24h,
-                           .max_events = 10'000});
-std::cout << booking.events().size() << " events take " << cosmic::Time(booking.elapsed()) / 1min << " minutes\n";
+try {
+  const cosmic::Run booking({.panels = {top, bottom},
+                             .rule = {.required = {0, 1}, .window = 50ns},
+                             .dead_time = 10ms,
+                             .duration = 100 * 24h,
+                             .max_events = 10'000},
+                            100'000'000);  // The memory limit, in bytes.
+  std::cout << booking.events().size() << " events take " << cosmic::Time(booking.elapsed()) / 1min << " minutes\n";
+} catch (const std::bad_alloc &) {
+  std::cerr << "The run exceeded its memory limit. Run the bench for 10 s, and see why particles are missed.\n";
+}
 ```
+
+Always give such a run a memory limit, since there's none by default. A bench that seldom triggers, as when a cable is longer than the window, goes on for the whole 100 days and keeps every particle that it misses. That can take a gigabyte in a few seconds, and get your program killed. With a limit, the run throws `std::bad_alloc` and frees its memory. Then run the same bench for a few seconds, and the reasons in `counts().missed` show what's wrong with it. For that cable, they're all `out_of_window`.
 
 The events are the first of those that the setup would record without a limit. Accidents count toward it, and ignored triggers don't. `elapsed()` is the last event's time, but never less than 0 or more than the duration. If the duration comes first, there are fewer events, and `elapsed()` is the duration.
 

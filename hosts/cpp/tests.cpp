@@ -37,6 +37,11 @@ cosmic::Setup crowded_bench(std::uint64_t seed) {
   return setup;
 }
 
+const cosmic::Panel plain = {.width = 1, .length = 1};
+
+// It makes 1700 events, all real.
+cosmic::Setup stack() { return {.panels = {plain, plain, plain}, .rule = {{0, 2}, 30ns}, .duration = 10s, .seed = 1}; }
+
 void events_follow_the_rule() {
   const cosmic::Run run(crowded_bench(1));
   EXPECT(run.counts().real > 0 && run.counts().accidents > 0);
@@ -314,6 +319,21 @@ void a_run_that_stops_early_costs_only_what_it_ran() {
   EXPECT(run.events().size() == 1000 && run.counts().real == 1000 && run.elapsed() == 5'829'194'628'936);
 }
 
+void a_short_run_shows_why_a_long_one_ran_out_of_memory() {
+  cosmic::Setup setup = stack();
+  setup.duration = 2400h;
+  setup.max_events = 1000;
+  const cosmic::Run booking(setup, 100'000'000);
+  EXPECT(booking.events().size() == 1000 && booking.elapsed() == 5'829'194'628'936);
+
+  setup.panels[2].cable_delay = 100ns;
+  EXPECT(!fits_in(100'000'000, setup));
+
+  setup.duration = 10s;
+  const cosmic::Run trial(setup, 100'000'000);
+  EXPECT(trial.events().empty() && trial.crossings().size() == 1700 && trial.counts().missed.out_of_window == 1700);
+}
+
 // This is panel_check.cpp's bench.
 void ten_thousand_events_take_the_workshop_94_minutes() {
   const auto panel_at = [](double z, double efficiency, cosmic::Time cable_delay) {
@@ -503,6 +523,7 @@ int main() {
   a_bad_check_throws();
   only_the_results_take_memory();
   a_run_that_stops_early_costs_only_what_it_ran();
+  a_short_run_shows_why_a_long_one_ran_out_of_memory();
   ten_thousand_events_take_the_workshop_94_minutes();
   every_kind_of_run_fits_in_its_budget();
   a_slow_recorder_fits_in_its_budget();
