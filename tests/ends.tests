@@ -50,3 +50,78 @@ test "the last event's readout has no noise after it" {
   expect event.other_firings.all(firing => firing.time <= event.time)
   expect not is_whole(event, readout_of(setup), setup, report)
 }
+
+type Tick = Int where 0 <= it <= 20
+type Offset = Int where -40 <= it <= 40
+type Limit = Int where 1 <= it <= 30
+
+fn gate_of(opens: Offset, length: Tick) -> Check {
+  Check { panel: 1, opens: opens * millisecond, closes: (opens + length + 1) * millisecond }
+}
+
+// The middle panel is wider than the others, so other particles fire it too.
+test "a gate or a readout that's called whole reads as it does in a longer run" (
+  cables: [Tick; 2],
+  jitter: Tick,
+  window: Tick,
+  opens: Offset,
+  length: Tick,
+  limit: Limit,
+  seed: u64,
+) {
+  trusted = Panel { ..square, cable_delay: cables[0] * millisecond }
+  middle = Panel {
+    width: 2.0,
+    length: 1.0,
+    noise_rate: 200.0,
+    cable_delay: cables[1] * millisecond,
+    jitter: jitter * millisecond / 6,
+  }
+
+  gate = gate_of(opens, length)
+  setup = Setup {
+    panels: [trusted, middle, trusted],
+    rule: Rule { required: [0, 2], window: window * millisecond },
+    duration: second,
+    seed,
+    checks: [gate],
+  }
+
+  longer = run(setup)
+  by_duration = Setup { ..setup, duration: limit * 5 * millisecond }
+  for report in [run(Setup { ..setup, max_events: limit }), run(by_duration)] {
+    for index, event in report.events {
+      if is_whole(event, gate, setup, report) {
+        expect report.checks[0].readings[index]?.time == longer.checks[0].readings[index]?.time
+      }
+
+      if is_whole(event, readout_of(setup), setup, report) {
+        expect event.other_firings.map(firing => firing.time)
+          == longer.events[index].other_firings.map(firing => firing.time)
+      }
+    }
+  }
+}
+
+// No run starts earlier, so this one has so much noise that a real bench would fire in every gate.
+test "a gate that's called whole hears the noise, at either end of a run" (
+  cable: Tick,
+  opens: Offset,
+  seed: u64,
+) {
+  noisy = Panel { ..square, noise_rate: 50_000.0, cable_delay: cable * millisecond }
+  gate = gate_of(opens, 0)
+  setup = Setup {
+    ..with_middle(noisy),
+    flux: 1000.0,
+    duration: 100 * millisecond,
+    seed,
+    checks: [gate],
+  }
+
+  report = run(setup)
+  expect report.events.any(event => is_whole(event, gate, setup, report))
+  for index, event in report.events {
+    if is_whole(event, gate, setup, report) { expect report.checks[0].readings[index] is not none }
+  }
+}
