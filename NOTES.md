@@ -38,7 +38,7 @@
 - A seed gives the same particles while the flux and the panels' sizes and positions stay the same. The window, the dead time and the pulse widths don't change its pulses.
 - A rule that names a panel twice is refused, since it's most likely a slip for another panel.
 - Positions are within 1000 meters of the origin on each axis, sides are at most 1000 meters, and a noise rate or the flux is at most 1e9.
-- An ignored trigger has no gates. Neither the dead time nor the end of the run cuts a gate short. Gates may overlap, and a firing counts in every gate that it falls in, even if it's in the same picosecond as the trigger.
+- An ignored trigger has no gates. Neither the dead time nor the end of the run closes a gate early, though no new particles or noise come after the end. Gates may overlap, and a firing counts in every gate that it falls in, even if it's in the same picosecond as the trigger.
 - A reading is the panel's first firing in the gate, whatever made it. So a `seen` event's reading may be an earlier firing than its particle's. Of firings in the same picosecond, it's the one that was taken first.
 - A check is refused if its panel doesn't exist or is required, if either end is more than an hour from the event or isn't a number, or if it closes before it opens. The ends are rounded to whole picoseconds first. Checks are looked at after the rest of the setup, and the reason names the first bad one, counting from 0.
 - A `max_events` under 1 is refused.

@@ -85,7 +85,7 @@ Always give such a run a memory limit, since there's none by default. A bench th
 
 The events are the first of those that the setup would record without a limit. Accidents count toward it, and ignored triggers don't. `elapsed()` is the last event's time, but never less than 0 or more than the duration. If the duration comes first, there are fewer events, and `elapsed()` is the duration.
 
-Particles and noise stop at that last event, and all of the results are those of the shorter run. Pulses that are on their way still arrive, so the last event has its whole readout and its gates. Those pulses can make more triggers. One that comes after the last dead time is counted in `counts().surplus_triggers`, and its particle is missed as `recorder_full`.
+Particles and noise stop at that last event, and all of the results are those of the shorter run. So the last events' gates and readouts can read low, as [The ends of a run](#the-ends-of-a-run) explains. Pulses that are on their way still arrive, and can make more triggers. One that comes after the last dead time is counted in `counts().surplus_triggers`, and its particle is missed as `recorder_full`.
 
 The run only costs the time and memory of the part that it ran. Jitter can bring a pulse ahead of its particle, so that includes looking ahead by six standard deviations of the largest jitter. If a later particle's pulse has already arrived at the stop, the crossings and singles go on as far as that particle. That's next to nothing with nanoseconds of jitter, but spoils the rates if a panel's jitter is anywhere near the length of the run.
 
@@ -122,6 +122,18 @@ The results are in the order of the checks. For event `i`, `cosmic::readings(che
 | `seen` | That pulse fired the panel |
 
 `totals` has a count for each verdict, `fired` for the events with a reading, and `by_chance` for those with a reading that aren't `seen`.
+
+## The ends of a run
+Particles and noise only come from time 0 until `elapsed()`, whether the duration or `max_events` ends the run. A real panel goes on firing on both sides of that. So a gate that reaches outside the time that was run reads low, and so does an event's readout of the other panels. The pulses of the event's own particle always arrive.
+
+To tell which events that touches, take the panel's cable delay off both ends of the gate. The gate is whole if both of these hold, in picoseconds, and may read low otherwise:
+
+- `event.time + opens - cable_delay - 6 * jitter >= 0`
+- `event.time + closes - cable_delay + 6 * jitter < elapsed()`
+
+For a panel's readout, `opens` is minus the window and `closes` is the window. At the start, also leave time for a particle to fly down to the panel, and for several of the panel's afterpulse delays.
+
+A check's totals include those events, so count the readings of the others if it matters. With nanosecond gates, that's seldom more than a limited run's last event. But if 100 events take 0.6 s, a gate from 100 ms to 200 ms opens after `elapsed()` for the last 18 or so. They have no reading, however noisy the panel is.
 
 ## What it simulates
 Panels are thin, level rectangles. Particles come one at a time, in straight lines, at the speed of light, with an intensity that goes as cos² of the angle from the vertical. The flux is one per square centimeter per minute unless you set it. There are no showers, no scattering and no pulse heights. [NOTES.md](NOTES.md) has the finer rules.
@@ -187,9 +199,10 @@ Some of the proofs rest on these checks. One that failed would stop the run with
 - That each miss has the right reason, and that the other panels are read out. These are compared with a slow model.
 - That checks change nothing else in a run, which is compared with the same run without them.
 - That a run with a limit has the same first events as one without, which is compared with that run, and that its particles and noise stop when they should.
+- That the gates and readouts which are called whole above read as they do in a longer run, and hear the noise at its start. The margins for flight and afterpulses aren't tested.
 - The allowances for memory, and that a run which stops early costs no more than it ran.
 - That a seed repeats its run, that another seed changes every random part, and that a seed's tracks don't depend on how the panels respond.
 - That a setup within the limits runs to its end, and that a refusal names the right setting or check.
-- The C++ interface and the caller. A run through cosmic.hpp is compared with one through the C interface, on a bench where every setting matters.
+- The C++ interface, the caller and the examples above. A run through cosmic.hpp is compared with one through the C interface, on a bench where every setting matters.
 
 None of it has been compared with a real bench.

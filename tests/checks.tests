@@ -94,7 +94,7 @@ test "an afterpulse isn't the particle's own pulse" {
   expect report.checks[0].readings.all(reading => reading?.origin == :afterpulse)
 }
 
-test "neither the dead time nor the end of the run cuts a gate short" {
+test "neither the dead time nor the end of the run closes a gate early" {
   slow = with_middle(Panel { ..square, cable_delay: 20 * second })
   setup = Setup { ..slow, dead_time: 100 * millisecond }
   report = run_with(setup, [(20 * second, 20 * second), (0, hour), (-hour, hour)])

@@ -18,7 +18,11 @@ const stack = Setup {
 fn with_middle(panel: Panel) -> Setup { Setup { ..stack, panels: [square, panel, square] } }
 
 // Whether README.md says that this event's gate is read in full.
-fn is_whole(_event: Event, _gate: Check, _setup: Setup, _report: Report) -> Bool { true }
+fn is_whole(event: Event, gate: Check, setup: Setup, report: Report) -> Bool {
+  Panel { cable_delay, jitter, .. } = setup.panels[gate.panel]
+  event.time + gate.opens - cable_delay - 6 * jitter >= 0
+    and event.time + gate.closes - cable_delay + 6 * jitter < report.elapsed
+}
 
 // The readout is like a gate that's a window wide on either side.
 fn readout_of(setup: Setup) -> Check {

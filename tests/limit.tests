@@ -69,7 +69,7 @@ test "a check's totals are those of the shorter run" {
   expect report.elapsed == 5_829_195_628_936
 }
 
-test "the limit doesn't cut the last event's gate or readout short" {
+test "a pulse that's on its way at the limit reaches the last event's gate and readout" {
   delay = 20 * nanosecond
   report = run(Setup {
     ..stack,
