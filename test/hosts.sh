@@ -90,6 +90,22 @@ Middle panel, from -2 ns to 2 ns
 Its true efficiency is 5559 of 6176, or 90.0%"
 test "$(dist/panel_check 0 | tail -n 1)" = "Its true efficiency is 0 of 0"
 
+# Keeps the rows of the plot.
+rows() { grep ' ns .* |#*$'; }
+
+test "$(echo "$hour" | rows | awk '{ printf "%s ", $3 }')" = \
+  "3 1 3 5 7 8 4 2 5 4 6 5 2 9 6 14 147 873 2008 2025 924 197 22 7 4 4 7 9 6 6 0 "
+test "$(echo "$table" | rows | awk '{ sum += $3 } END { print sum }')" = 1548
+test "$(echo "$hour" | rows | sed -n '16,23p')" = "\
+   0 ns       14 |
+   2 ns      147 |##
+   4 ns      873 |#################
+   6 ns     2008 |#######################################
+   8 ns     2025 |########################################
+  10 ns      924 |##################
+  12 ns      197 |###
+  14 ns       22 |"
+
 refuses() {
   status=0
   message=$(dist/panel_check "$1" 2>&1) || status=$?
