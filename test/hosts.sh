@@ -93,6 +93,14 @@ test "$(dist/panel_check 0 | tail -n 1)" = "Its true efficiency is 0 of 0"
 # Keeps the rows of the plot.
 rows() { grep ' ns .* |#*$'; }
 
+# However long the run, the rows go through the whole window and add up to the events.
+for hours in 0 0.0001 0.001 0.01 0.1 3; do
+  output=$(dist/panel_check "$hours")
+  test "$(echo "$output" | rows | awk '{ sum += $3 } END { print sum }')" = \
+    "$(echo "$output" | awk '/^Events/ { print $NF }')"
+  test "$(echo "$output" | rows | awk '{ print $1 }')" = "$(seq -30 2 30)"
+done
+
 test "$(echo "$hour" | rows | awk '{ printf "%s ", $3 }')" = \
   "3 1 3 5 7 8 4 2 5 4 6 5 2 9 6 14 147 873 2008 2025 924 197 22 7 4 4 7 9 6 6 0 "
 test "$(echo "$table" | rows | awk '{ sum += $3 } END { print sum }')" = 1548
