@@ -18,6 +18,7 @@
 11. A run records the first `max_events` of the events that the same setup records without a limit, or all of them if there are fewer. They have the same times, truth and triggering firings.
 12. Without a limit, or with one that isn't reached, a run gives the same results, and `elapsed` is the duration. If the limit is reached, `elapsed` is the last event's time, but never less than 0 or more than the duration.
 13. A run that stops early costs only the time and memory of the part that it ran, which includes looking ahead by six standard deviations of the largest jitter.
+14. Every event of the caller's run is in exactly one row of its plot.
 
 ## Other rules
 - A rule names the panels that must all fire. It has no vetoes, and no "any two of three".

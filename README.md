@@ -11,7 +11,7 @@ g++ -std=c++20 -O2 -Idist/c -Ihosts/cpp hosts/cpp/panel_check.cpp dist/c/libcosm
 dist/panel_check 1
 ```
 
-That caller predicts an hour's check of a new panel between two trusted ones. It prints the counts, plots the panels' timing, and shows how a wider window trades lost particles for accidents. Then it checks the new panel in gates of ±30 ns and ±2 ns, and gives its true efficiency. Build a program of your own the same way.
+That caller predicts an hour's check of a new panel between two trusted ones. It prints the counts, plots the panels' timing across the whole window, and shows how a wider window trades lost particles for accidents. Then it checks the new panel in gates of ±30 ns and ±2 ns, and gives its true efficiency. Build a program of your own the same way.
 
 ## Call it
 ```cpp

@@ -55,8 +55,10 @@ double apparent_efficiency(const cosmic::Run &run) {
   return 100 * seen / run.events().size();
 }
 
-void plot_time_differences(const cosmic::Run &run) {
+// An event's firings are at most a window apart, so the rows hold every event.
+void plot_time_differences(const cosmic::Run &run, cosmic::Time window) {
   constexpr int bin_ns = 2;
+  const int last_bin = std::lround(window / (bin_ns * 1ns));
   std::map<int, long> bins;
   for (const cosmic_Event &event : run.events()) {
     std::int64_t times[3] = {};
@@ -67,7 +69,7 @@ void plot_time_differences(const cosmic::Run &run) {
   long tallest = 1;
   for (auto [bin, count] : bins) tallest = std::max(tallest, count);
   std::puts("\nBottom minus top");
-  for (int bin = -2; bin <= 9; bin++) {
+  for (int bin = -last_bin; bin <= last_bin; bin++) {
     std::printf("%4d ns %8ld |%s\n", bin * bin_ns, bins[bin], std::string(40 * bins[bin] / tallest, '#').c_str());
   }
 }
@@ -122,7 +124,7 @@ int main(int argc, char **argv) {
     const cosmic::Setup setup = workshop_bench(hours * 1h);
     const cosmic::Run run(setup);
     print_counts(run);
-    plot_time_differences(run);
+    plot_time_differences(run, setup.rule.window);
     scan_windows(setup);
     for (std::size_t i = 0; i < setup.checks.size(); i++) print_check(setup.checks[i], run.checks()[i].totals);
     print_true_efficiency(run.checks()[0].totals);
