@@ -443,6 +443,39 @@ void pulses_that_checks_hold_fit_in_their_budget() {
   }
 }
 
+// The allowance is enough, and is under five times what the run needs.
+bool has_a_fair_budget(const cosmic::Setup &setup, std::size_t crossings, std::size_t events) {
+  const cosmic::Run run(setup);
+  EXPECT(run.crossings().size() == crossings && run.events().size() == events);
+  const std::size_t budget = memory_budget(run);
+  return fits_in(budget, setup) && !fits_in(budget / 5, setup);
+}
+
+void runs_that_hold_many_pulses_have_a_fair_budget() {
+  cosmic::Setup long_cable = {.panels = {plain, plain}, .rule = {{0, 1}, 30ns}, .duration = 5s};
+  long_cable.panels[0].noise_rate = 100'000;
+  cosmic::Setup slow_afterpulse = long_cable;
+  long_cable.panels[0].cable_delay = 1s;
+  EXPECT(has_a_fair_budget(long_cable, 817, 1));
+
+  slow_afterpulse.panels[0].afterpulse_chance = 0.5;
+  slow_afterpulse.panels[0].afterpulse_delay = 1s;
+  EXPECT(has_a_fair_budget(slow_afterpulse, 817, 817));
+
+  for (int noisy : {2, 1}) {
+    cosmic::Setup wide_window = stack();
+    wide_window.rule.window = 1s;
+    wide_window.flux = 0;
+    wide_window.duration = 5s;
+    wide_window.panels[noisy].noise_rate = 100'000;
+    EXPECT(has_a_fair_budget(wide_window, 0, 0));
+  }
+
+  cosmic::Setup jittery_panel = stack();
+  jittery_panel.panels[1] = {.x = 20, .width = 10, .length = 10, .jitter = 1s};
+  EXPECT(has_a_fair_budget(jittery_panel, 1781, 1781));
+}
+
 template <class Run>
 concept lends_memory = requires { std::declval<Run>().events(); } || requires { std::declval<Run>().crossings(); } ||
                        requires { std::declval<Run>().panels(); } || requires { std::declval<Run>().checks(); } ||
@@ -530,6 +563,7 @@ int main() {
   checks_fit_in_their_budget();
   checks_keep_only_what_a_gate_can_need();
   pulses_that_checks_hold_fit_in_their_budget();
+  runs_that_hold_many_pulses_have_a_fair_budget();
   a_run_shows_only_what_it_owns();
   a_run_that_was_moved_from_is_empty();
   threads_get_the_same_runs();
