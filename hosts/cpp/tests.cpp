@@ -3,6 +3,7 @@
 #include <array>
 #include <cstdio>
 #include <cstdlib>
+#include <cstring>
 #include <functional>
 #include <future>
 #include <random>
@@ -476,6 +477,78 @@ void runs_that_hold_many_pulses_have_a_fair_budget() {
   EXPECT(has_a_fair_budget(jittery_panel, 1781, 1781));
 }
 
+bool is_same_check(const cosmic_CheckResult &a, const cosmic_CheckResult &b) {
+  const auto is_same_reading = [](const cosmic_PulseOrNone &a, const cosmic_PulseOrNone &b) {
+    return a.is_some == b.is_some && (!a.is_some || is_same_pulse(a.value, b.value));
+  };
+  return std::ranges::equal(cosmic::readings(a), cosmic::readings(b), is_same_reading) &&
+         std::ranges::equal(cosmic::verdicts(a), cosmic::verdicts(b));
+}
+
+bool is_same_run(const cosmic::Run &a, const cosmic::Run &b) {
+  const cosmic_Counts counts[] = {a.counts(), b.counts()};
+  return std::ranges::equal(a.events(), b.events(), is_same_event) &&
+         std::ranges::equal(a.crossings(), b.crossings(), is_same_crossing) &&
+         std::ranges::equal(a.panels(), b.panels(), is_same_singles) &&
+         std::ranges::equal(a.checks(), b.checks(), is_same_check) &&
+         std::memcmp(&counts[0], &counts[1], sizeof counts[0]) == 0 && a.elapsed() == b.elapsed();
+}
+
+bool is_the_same_within_its_budget(const cosmic::Setup &setup) {
+  const cosmic::Run run(setup);
+  try {
+    return is_same_run(run, cosmic::Run(setup, memory_budget(run)));
+  } catch (const std::bad_alloc &) {
+    return false;
+  }
+}
+
+struct Dice {
+  std::mt19937_64 random{};
+
+  int below(int count) { return random() % count; }
+  bool one_in(int count) { return below(count) == 0; }
+  // Each power of ten is as likely as another.
+  double between(double low, double high) { return low * std::pow(high / low, random() * 0x1p-64); }
+};
+
+// Any delay may be a fair share of the run. Most are 0, so that one kind of wait often takes nearly all
+// of the memory, and isn't covered by what's allowed for the others.
+cosmic::Setup draw_bench(Dice &dice) {
+  cosmic::Setup setup = {.duration = cosmic::Time(dice.between(100, 1e15)), .seed = dice.random()};
+  const auto delay = [&](int odds) { return setup.duration * (dice.one_in(odds) ? dice.between(0.1, 2) : 0); };
+  const auto rate = [&](double area) { return std::min(dice.between(3e4, 1e5) / (setup.duration / 1s) / area, 1e9); };
+
+  // A particle's flight can only be a wait on a large bench, in a short run.
+  const double side = setup.duration < 100us ? 1000 : 1;
+  setup.flux = dice.one_in(4) ? 0 : rate(side * side);
+  for (int index = 0, count = 2 + dice.below(2); index < count; index++) {
+    const double width = dice.one_in(3) ? side / 100 : side;
+    setup.panels.push_back({.z = dice.one_in(3) ? side * dice.between(0.01, 1) : 0, .width = width, .length = side,
+                            .efficiency = dice.one_in(5) ? 0.0 : 1.0, .noise_rate = dice.one_in(3) ? rate(1) : 0,
+                            .cable_delay = delay(5), .jitter = delay(10) / 6, .pulse_width = delay(20) / 1000,
+                            .afterpulse_chance = dice.one_in(3) ? dice.between(0.3, 1) : 0,
+                            .afterpulse_delay = delay(2)});
+    if (index == 0 || dice.one_in(3)) {
+      setup.rule.required.push_back(index);
+    } else if (dice.one_in(2)) {
+      const cosmic::Time opens = delay(4) - delay(2);
+      setup.checks.push_back({index, opens, opens + delay(2)});
+    }
+  }
+
+  // Without this much dead time, every event could hold a copy of most of the run's firings.
+  setup.rule.window = delay(4);
+  setup.dead_time = setup.rule.window / 2 + (dice.one_in(5) ? 0s : setup.duration / 10);
+  if (dice.one_in(4)) setup.max_events = 1 + dice.below(5);
+  return setup;
+}
+
+void any_bench_gives_the_same_results_within_its_budget() {
+  Dice dice;
+  for (int trial = 0; trial < 250; trial++) EXPECT(is_the_same_within_its_budget(draw_bench(dice)));
+}
+
 template <class Run>
 concept lends_memory = requires { std::declval<Run>().events(); } || requires { std::declval<Run>().crossings(); } ||
                        requires { std::declval<Run>().panels(); } || requires { std::declval<Run>().checks(); } ||
@@ -563,6 +636,7 @@ int main() {
   checks_fit_in_their_budget();
   checks_keep_only_what_a_gate_can_need();
   pulses_that_checks_hold_fit_in_their_budget();
+  any_bench_gives_the_same_results_within_its_budget();
   runs_that_hold_many_pulses_have_a_fair_budget();
   a_run_shows_only_what_it_owns();
   a_run_that_was_moved_from_is_empty();
