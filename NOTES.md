@@ -19,6 +19,7 @@
 12. Without a limit, or with one that isn't reached, a run gives the same results, and `elapsed` is the duration. If the limit is reached, `elapsed` is the last event's time, but never less than 0 or more than the duration.
 13. A run that stops early costs only the time and memory of the part that it ran, which includes looking ahead by six standard deviations of the largest jitter.
 14. Every event of the caller's run is in exactly one row of its plot.
+15. A run that's given README.md's allowance for memory returns, with the same results as it has without a memory limit.
 
 ## Other rules
 - A rule names the panels that must all fire. It has no vetoes, and no "any two of three".

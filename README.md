@@ -140,16 +140,36 @@ Panels are thin, level rectangles. Particles come one at a time, in straight lin
 
 Times are whole picoseconds, so a run can last up to 100 days, a delay or a window up to an hour, and a gate's ends can be up to an hour from its event. One core handles about ten million pulses a second, so a day of the caller's bench takes 20 seconds. With many panels each pulse takes longer, by about four times with 100 of them. On the caller's bench, a hundred gates within a microsecond of the event add about a fifth to a run. Gates cost more if the panel fires many times between their openings: a thousand that are spread over two seconds make that run a dozen times as long.
 
-A run keeps its results, and otherwise only the pulses that a cable, a window or a gate can still need. `Run` takes a memory limit as its second argument, and has none unless you give one. Allow a megabyte, and:
+## Memory
+A run keeps its results, and the pulses that it can still need. `Run` takes a memory limit as its second argument, and has none unless you give one. A run that fits in its limit gives the same results as it would without one. Allow a megabyte, and:
 
 | For each | Bytes |
 |-|-|
 | Crossing, recorded or missed | 200 |
 | Event | 200, and 70 for each firing that it holds |
 | Check | 4,000, and 200 for each event |
-| Pulse that's being held for a check | 100 |
+| Pulse that's waiting | 100 or 200, as below |
 
-A checked panel's firings are held for as long as its earliest gate opens before an event, and a particle's pulse there is held until its pulses in the required panels have arrived. That's next to nothing unless a gate opens very early or the trigger is very late. But a gate that opens an hour early, on a panel that fires 1,000 times a second, needs 360 megabytes.
+With nanosecond delays and ordinary rates, next to no pulses are waiting. Otherwise, their number is their rate times their wait. A panel has three kinds of pulse, which come at these rates:
+
+- Noise, at `noise_rate`.
+- Particles' pulses, at `flux * width * length * efficiency`.
+- Afterpulses, at `afterpulse_chance` times the sum of those two.
+
+For each panel, add up all of these rows. The *lag* is six times the largest `jitter` on the bench, plus 3.4 ns for each meter of the diagonal of a box around all of the panels. Add a picosecond to each wait, and count none as longer than the duration.
+
+| These pulses | Wait for | Bytes each |
+|-|-|-|
+| Noise | The panel's `cable_delay` | 100 |
+| Particles' pulses | Its `cable_delay`, plus the lag | 100 |
+| Afterpulses | Its `afterpulse_delay` | 100 |
+| All three | The window | 200 |
+| All three, if the panel has a check | As long as its earliest gate opens before the event | 100 |
+| Particles' pulses, if it has a check | The longest `cable_delay` of a required panel, plus twice the lag | 100 |
+
+A run with `max_events` looks ahead, so also count the crossings that would come in one more lag.
+
+For example, a 1 s cable on a panel with 100,000 noise pulses a second adds 10 megabytes. A gate that opens an hour early, on a panel with 1,000 pulses a second, adds 360.
 
 ## What's proved
 A setup is refused if it's outside the limits, and for no other reason. The rest holds for every run that returns.
@@ -200,7 +220,7 @@ Some of the proofs rest on these checks. One that failed would stop the run with
 - That checks change nothing else in a run, which is compared with the same run without them.
 - That a run with a limit has the same first events as one without, which is compared with that run, and that its particles and noise stop when they should.
 - That the gates and readouts which are called whole above read as they do in a longer run, and hear the noise at its start. The margins for flight and afterpulses aren't tested.
-- The allowances for memory, and that a run which stops early costs no more than it ran.
+- That a run returns within its allowance for memory, with the same results, and that one which stops early costs no more than it ran.
 - That a seed repeats its run, that another seed changes every random part, and that a seed's tracks don't depend on how the panels respond.
 - That a setup within the limits runs to its end, and that a refusal names the right setting or check.
 - The C++ interface, the caller and the examples above. A run through cosmic.hpp is compared with one through the C interface, on a bench where every setting matters.

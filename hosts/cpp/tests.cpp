@@ -6,6 +6,7 @@
 #include <cstring>
 #include <functional>
 #include <future>
+#include <map>
 #include <random>
 #include <type_traits>
 #include <utility>
@@ -353,8 +354,8 @@ void ten_thousand_events_take_the_workshop_94_minutes() {
   EXPECT(run.elapsed() == 5'647'314'451'112'676);
 }
 
-// What README.md says to allow.
-std::size_t memory_budget(const cosmic::Run &run) {
+// What README.md says to allow for a run's results. It's all that a few panels need if few pulses wait.
+std::size_t results_budget(const cosmic::Run &run) {
   std::size_t firings = 0;
   for (const cosmic_Event &event : run.events()) firings += event.firings.size + event.other_firings.size;
   return megabyte + 200 * run.crossings().size() + 200 * run.events().size() + 70 * firings +
@@ -364,7 +365,7 @@ std::size_t memory_budget(const cosmic::Run &run) {
 void a_slow_recorder_fits_in_its_budget() {
   const cosmic::Panel panel = {.width = 1, .length = 1};
   const cosmic::Setup setup = {.panels = {panel, panel}, .rule = {{0, 1}, 50ns}, .dead_time = 1s, .duration = 10min};
-  EXPECT(fits_in(memory_budget(cosmic::Run(setup)), setup));
+  EXPECT(fits_in(results_budget(cosmic::Run(setup)), setup));
 }
 
 // Each bench's results are mostly of another kind. The library's lists grow in jumps, so each is
@@ -384,7 +385,7 @@ void every_kind_of_run_fits_in_its_budget() {
   for (cosmic::Setup setup : benches) {
     for (int tenths = 10; tenths <= 20; tenths++) {
       setup.duration = tenths * 100ms;
-      EXPECT(fits_in(memory_budget(cosmic::Run(setup)), setup));
+      EXPECT(fits_in(results_budget(cosmic::Run(setup)), setup));
     }
   }
 }
@@ -402,7 +403,7 @@ void checks_fit_in_their_budget() {
     for (int index = 0; index < bench.checks; index++) setup.checks.push_back({1 + index % bench.panels, 0ns, 1ns});
     for (int tenths = 10; tenths <= 20; tenths += 2) {
       setup.duration = bench.duration * tenths / 10;
-      EXPECT(fits_in(memory_budget(cosmic::Run(setup)), setup));
+      EXPECT(fits_in(results_budget(cosmic::Run(setup)), setup));
     }
   }
 }
@@ -421,7 +422,7 @@ void checks_keep_only_what_a_gate_can_need() {
   cosmic::Setup busy = {.panels = std::vector(11, quiet), .rule = {{0}, 0ns}, .dead_time = 1min, .duration = 10min};
   busy.panels[0].cable_delay = 1us;
   for (int panel = 1; panel <= 10; panel++) busy.checks.push_back({panel, -1us, 1us});
-  EXPECT(fits_in(memory_budget(cosmic::Run(busy)), busy));
+  EXPECT(fits_in(results_budget(cosmic::Run(busy)), busy));
 }
 
 // Each of these has to hold all of its checked panels' pulses, for which README.md allows 100 bytes each.
@@ -439,16 +440,71 @@ void pulses_that_checks_hold_fit_in_their_budget() {
       const cosmic::Run run(setup);
       std::size_t held = 0;
       for (const cosmic::Check &check : setup.checks) held += run.panels()[check.panel].pulses;
-      EXPECT(fits_in(memory_budget(run) + 100 * held, setup));
+      EXPECT(fits_in(results_budget(run) + 100 * held, setup));
     }
   }
+}
+
+// README.md's lag.
+cosmic::Time lag_of(const cosmic::Setup &setup) {
+  const auto extent = [&](auto center, auto size) {
+    double low = HUGE_VAL, high = -HUGE_VAL;
+    for (const cosmic::Panel &panel : setup.panels) {
+      low = std::min(low, panel.*center - std::invoke(size, panel) / 2);
+      high = std::max(high, panel.*center + std::invoke(size, panel) / 2);
+    }
+    return high - low;
+  };
+  const double diagonal = std::hypot(extent(&cosmic::Panel::x, &cosmic::Panel::width),
+                                     extent(&cosmic::Panel::y, &cosmic::Panel::length),
+                                     extent(&cosmic::Panel::z, [](auto &) { return 0.0; }));
+  return 6 * std::ranges::max(setup.panels, {}, &cosmic::Panel::jitter).jitter + diagonal * 3.4ns;
+}
+
+// What README.md says to allow for the pulses that are waiting, and the crossings that a limit takes back.
+double waiting_budget(const cosmic::Setup &setup) {
+  const auto count = [&](double rate, cosmic::Time wait) {
+    return rate * (std::min(wait + cosmic::Time(1), setup.duration) / 1s);
+  };
+  const cosmic::Time lag = lag_of(setup);
+  cosmic::Time required_cable{};
+  double required_area = HUGE_VAL;
+  for (std::int64_t index : setup.rule.required) {
+    required_cable = std::max(required_cable, setup.panels[index].cable_delay);
+    required_area = std::min(required_area, setup.panels[index].width * setup.panels[index].length);
+  }
+
+  std::map<std::int64_t, cosmic::Time> leads;
+  for (const cosmic::Check &check : setup.checks) leads[check.panel] = std::max(leads[check.panel], -check.opens);
+
+  double bytes = setup.max_events ? 200 * count(setup.flux * required_area, lag) : 0;
+  for (std::int64_t index = 0; const cosmic::Panel &panel : setup.panels) {
+    const double particles = setup.flux * panel.width * panel.length * panel.efficiency;
+    const double afterpulses = panel.afterpulse_chance * (particles + panel.noise_rate);
+    const double all = particles + panel.noise_rate + afterpulses;
+    bytes += 100 * count(panel.noise_rate, panel.cable_delay);
+    bytes += 100 * count(particles, panel.cable_delay + lag);
+    bytes += 100 * count(afterpulses, panel.afterpulse_delay);
+    bytes += 200 * count(all, setup.rule.window);
+    if (leads.contains(index)) {
+      bytes += 100 * count(all, leads[index]);
+      bytes += 100 * count(particles, required_cable + 2 * lag);
+    }
+    index++;
+  }
+  return bytes;
+}
+
+// All that README.md says to allow.
+std::size_t memory_budget(const cosmic::Setup &setup, const cosmic::Run &run) {
+  return results_budget(run) + waiting_budget(setup);
 }
 
 // The allowance is enough, and is under five times what the run needs.
 bool has_a_fair_budget(const cosmic::Setup &setup, std::size_t crossings, std::size_t events) {
   const cosmic::Run run(setup);
   EXPECT(run.crossings().size() == crossings && run.events().size() == events);
-  const std::size_t budget = memory_budget(run);
+  const std::size_t budget = memory_budget(setup, run);
   return fits_in(budget, setup) && !fits_in(budget / 5, setup);
 }
 
@@ -497,7 +553,7 @@ bool is_same_run(const cosmic::Run &a, const cosmic::Run &b) {
 bool is_the_same_within_its_budget(const cosmic::Setup &setup) {
   const cosmic::Run run(setup);
   try {
-    return is_same_run(run, cosmic::Run(setup, memory_budget(run)));
+    return is_same_run(run, cosmic::Run(setup, memory_budget(setup, run)));
   } catch (const std::bad_alloc &) {
     return false;
   }
@@ -547,6 +603,30 @@ cosmic::Setup draw_bench(Dice &dice) {
 void any_bench_gives_the_same_results_within_its_budget() {
   Dice dice;
   for (int trial = 0; trial < 250; trial++) EXPECT(is_the_same_within_its_budget(draw_bench(dice)));
+}
+
+// These lean on the parts of the allowance that drawn benches seldom need, at rates that span a doubling.
+void every_kind_of_wait_fits_in_its_budget() {
+  const cosmic::Panel late = {.width = 1, .length = 1, .cable_delay = 1h};
+  for (double rate : {50'000, 60'000, 70'000, 85'000}) {
+    const cosmic::Panel echoing = {.width = 1, .length = 1, .noise_rate = rate, .afterpulse_chance = 1};
+    const cosmic::Panel dim = {.width = 1, .length = 1, .efficiency = 0.001, .jitter = 200ms};
+    cosmic::Setup benches[] = {
+        {.panels = {{.width = 0.01, .length = 0.01}, late}, .flux = rate},  // particles in a cable
+        {.panels = {late, echoing}, .rule = {.window = 1s}},  // an event copies the window's firings
+        {.panels = {dim}, .flux = rate, .max_events = 1},  // crossings that are taken back
+        {.panels = std::vector(21, plain), .flux = rate / 10},  // checked pulses that wait for their trigger
+    };
+    benches[3].panels[0] = late;
+    for (int panel = 1; panel <= 20; panel++) benches[3].checks.push_back({panel, 0s, 0s});
+
+    for (cosmic::Setup &setup : benches) {
+      setup.rule.required = {0};
+      setup.dead_time = 1h;
+      setup.duration = 1s;
+      EXPECT(is_the_same_within_its_budget(setup));
+    }
+  }
 }
 
 template <class Run>
@@ -638,6 +718,7 @@ int main() {
   pulses_that_checks_hold_fit_in_their_budget();
   any_bench_gives_the_same_results_within_its_budget();
   runs_that_hold_many_pulses_have_a_fair_budget();
+  every_kind_of_wait_fits_in_its_budget();
   a_run_shows_only_what_it_owns();
   a_run_that_was_moved_from_is_empty();
   threads_get_the_same_runs();
