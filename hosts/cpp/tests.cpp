@@ -533,6 +533,25 @@ void runs_that_hold_many_pulses_have_a_fair_budget() {
   EXPECT(has_a_fair_budget(jittery_panel, 1781, 1781));
 }
 
+// Two required panels, and n by n more that tile the same square meter.
+cosmic::Setup grid(int n) {
+  cosmic::Setup setup = {.panels = {plain, plain}, .rule = {{0, 1}, 30ns}, .duration = 1s, .seed = 1};
+  for (int tile = 0; tile < n * n; tile++) {
+    const double x = (tile / n + 0.5) / n - 0.5, y = (tile % n + 0.5) / n - 0.5;
+    setup.panels.push_back({.x = x, .y = y, .width = 1.0 / n, .length = 1.0 / n});
+  }
+  return setup;
+}
+
+void grids_have_a_fair_budget() {
+  for (int n : {80, 100}) {
+    const cosmic::Run run(grid(n));
+    std::size_t firings = 0;
+    for (const cosmic_Event &event : run.events()) firings += event.firings.size + event.other_firings.size;
+    EXPECT(firings == 510 && has_a_fair_budget(grid(n), 170, 170));
+  }
+}
+
 bool is_same_check(const cosmic_CheckResult &a, const cosmic_CheckResult &b) {
   const auto is_same_reading = [](const cosmic_PulseOrNone &a, const cosmic_PulseOrNone &b) {
     return a.is_some == b.is_some && (!a.is_some || is_same_pulse(a.value, b.value));
@@ -719,6 +738,7 @@ int main() {
   any_bench_gives_the_same_results_within_its_budget();
   runs_that_hold_many_pulses_have_a_fair_budget();
   every_kind_of_wait_fits_in_its_budget();
+  grids_have_a_fair_budget();
   a_run_shows_only_what_it_owns();
   a_run_that_was_moved_from_is_empty();
   threads_get_the_same_runs();
