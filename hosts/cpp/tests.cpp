@@ -624,6 +624,37 @@ void any_bench_gives_the_same_results_within_its_budget() {
   for (int trial = 0; trial < 250; trial++) EXPECT(is_the_same_within_its_budget(draw_bench(dice)));
 }
 
+// Up to 20,000 panels, as layers that are cut into strips. A particle makes a pulse in every layer at
+// once, and the waits are near the time between particles, so the number that wait varies widely.
+cosmic::Setup draw_large_bench(Dice &dice) {
+  const int layers = dice.one_in(2) ? dice.between(1, 100) : dice.between(500, 1500);
+  const int strips = dice.between(1, 20'000 / layers);
+  const int count = layers * strips;
+  cosmic::Setup setup = {.flux = std::clamp(1e7 / layers / count, 3.0, 100.0), .duration = 1s, .seed = dice.random()};
+  const auto delay = [&] { return 1s / setup.flux * (dice.one_in(2) ? dice.between(0.1, 2) : 0); };
+
+  cosmic::Panel panel = {.width = 1.0 / strips, .length = 1, .noise_rate = dice.one_in(3) ? 100.0 / count : 0,
+                         .cable_delay = delay(), .afterpulse_chance = 1.0 * dice.below(2), .afterpulse_delay = delay()};
+  for (int index = 0; index < count; index++) {
+    panel.x = (index / layers) * panel.width;
+    setup.panels.push_back(panel);
+  }
+
+  const int required = dice.between(1, std::min(count, 1000));
+  const int checked = dice.one_in(3) ? dice.between(1, 1000) : 0;
+  const cosmic::Time opens = -delay();
+  for (int index = 0; index < required; index++) setup.rule.required.push_back(index);
+  for (int index = required; index < std::min(count, required + checked); index++) setup.checks.push_back({index, opens, 0s});
+  setup.rule.window = delay();
+  setup.dead_time = dice.one_in(3) ? 0s : 1h;
+  return setup;
+}
+
+void any_large_bench_gives_the_same_results_within_its_budget() {
+  Dice dice;
+  for (int trial = 0; trial < 40; trial++) EXPECT(is_the_same_within_its_budget(draw_large_bench(dice)));
+}
+
 // These lean on the parts of the allowance that drawn benches seldom need, at rates that span a doubling.
 void every_kind_of_wait_fits_in_its_budget() {
   const cosmic::Panel late = {.width = 1, .length = 1, .cable_delay = 1h};
@@ -736,6 +767,7 @@ int main() {
   checks_keep_only_what_a_gate_can_need();
   pulses_that_checks_hold_fit_in_their_budget();
   any_bench_gives_the_same_results_within_its_budget();
+  any_large_bench_gives_the_same_results_within_its_budget();
   runs_that_hold_many_pulses_have_a_fair_budget();
   every_kind_of_wait_fits_in_its_budget();
   grids_have_a_fair_budget();
