@@ -145,10 +145,14 @@ A run keeps its results, and the pulses that it can still need. `Run` takes a me
 
 | For each | Bytes |
 |-|-|
+| Panel | 300 |
+| Layer, which is a panel on the track that crosses the most panels | 20,000 |
 | Crossing, recorded or missed | 200 |
 | Event | 200, and 70 for each firing that it holds |
 | Check | 4,000, and 200 for each event |
 | Pulse that's waiting | 100 or 200, as below |
+
+A stack of three panels has three layers, and so does a sheet of 10,000 tiles between two panels.
 
 With nanosecond delays and ordinary rates, next to no pulses are waiting. Otherwise, their number is their rate times their wait. A panel has three kinds of pulse, which come at these rates:
 

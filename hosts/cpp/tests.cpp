@@ -495,9 +495,18 @@ double waiting_budget(const cosmic::Setup &setup) {
   return bytes;
 }
 
+// What README.md says to allow for the panels. On the benches here, no particle crosses more of them than
+// one that comes straight down beside the origin.
+std::size_t panels_budget(const cosmic::Setup &setup) {
+  const std::size_t layers = std::ranges::count_if(setup.panels, [](const cosmic::Panel &panel) {
+    return std::abs(panel.x - 1e-6) <= panel.width / 2 && std::abs(panel.y - 1e-6) <= panel.length / 2;
+  });
+  return 300 * setup.panels.size() + 20'000 * layers;
+}
+
 // All that README.md says to allow.
 std::size_t memory_budget(const cosmic::Setup &setup, const cosmic::Run &run) {
-  return results_budget(run) + waiting_budget(setup);
+  return results_budget(run) + panels_budget(setup) + waiting_budget(setup);
 }
 
 // The allowance is enough, and is under five times what the run needs.
@@ -655,6 +664,14 @@ void any_large_bench_gives_the_same_results_within_its_budget() {
   for (int trial = 0; trial < 40; trial++) EXPECT(is_the_same_within_its_budget(draw_large_bench(dice)));
 }
 
+// On average hardly any pulses are waiting, but each particle makes 16,400 at once.
+void a_deep_stack_fits_in_its_budget() {
+  cosmic::Setup setup = {.panels = std::vector(8200, cosmic::Panel{.width = 1, .length = 1, .afterpulse_chance = 1}),
+                         .rule = {{0}, 30ns}, .flux = 3, .duration = 1s};
+  setup.panels[0].cable_delay = 100ns;
+  EXPECT(is_the_same_within_its_budget(setup));
+}
+
 // These lean on the parts of the allowance that drawn benches seldom need, at rates that span a doubling.
 void every_kind_of_wait_fits_in_its_budget() {
   const cosmic::Panel late = {.width = 1, .length = 1, .cable_delay = 1h};
@@ -771,6 +788,7 @@ int main() {
   runs_that_hold_many_pulses_have_a_fair_budget();
   every_kind_of_wait_fits_in_its_budget();
   grids_have_a_fair_budget();
+  a_deep_stack_fits_in_its_budget();
   a_run_shows_only_what_it_owns();
   a_run_that_was_moved_from_is_empty();
   threads_get_the_same_runs();
