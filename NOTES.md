@@ -1,9 +1,5 @@
 # Notes
 
-## Open questions
-1. What becomes of a particle that came before `max_events` stopped the run, and whose pulses only make a trigger afterward? It can't be recorded, and rule 3 says that it's counted. Calling it `recorder_busy` would break rule 2 and blame the dead time, so it has a new reason, `recorder_full`, and its trigger has a new count, `surplus_triggers`.
-2. Jitter can bring a pulse ahead of its particle, so a particle that comes after the stop may have fired a panel already, or even made the last event. Rules 3 and 11 need it to stay in the run, so there the particles stop a little after `elapsed`, as the last line below says.
-
 ## Rules that must always hold
 1. An event is recorded only when every required panel has fired within the window.
 2. Nothing is recorded while the recorder is busy, and no trigger is ignored while it's free.
