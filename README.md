@@ -223,7 +223,7 @@ Some of the proofs rest on these checks. One that failed would stop the run with
 - That each miss has the right reason, and that the other panels are read out. These are compared with a slow model.
 - That checks change nothing else in a run, which is compared with the same run without them.
 - That a run with a limit has the same first events as one without, which is compared with that run, and that its particles and noise stop when they should.
-- That the gates and readouts which are called whole above read as they do in a longer run, and hear the noise at its start. The margins for flight and afterpulses aren't tested.
+- That the gates and readouts which are called whole above read as they do in a longer run, and hear the noise near a run's start. Those tests have no afterpulses, and no flight between panels.
 - That a run returns within its allowance for memory, with the same results, and that one which stops early costs no more than it ran.
 - That a seed repeats its run, that another seed changes every random part, and that a seed's tracks don't depend on how the panels respond.
 - That a setup within the limits runs to its end, and that a refusal names the right setting or check.

@@ -653,7 +653,9 @@ cosmic::Setup draw_large_bench(Dice &dice) {
   const int checked = dice.one_in(3) ? dice.between(1, 1000) : 0;
   const cosmic::Time opens = -delay();
   for (int index = 0; index < required; index++) setup.rule.required.push_back(index);
-  for (int index = required; index < std::min(count, required + checked); index++) setup.checks.push_back({index, opens, 0s});
+  for (int index = required; index < std::min(count, required + checked); index++) {
+    setup.checks.push_back({index, opens, 0s});
+  }
   setup.rule.window = delay();
   setup.dead_time = dice.one_in(3) ? 0s : 1h;
   return setup;
