@@ -87,7 +87,7 @@ The events are the first of those that the setup would record without a limit. A
 
 Particles and noise stop at that last event, and all of the results are those of the shorter run. So the last events' gates and readouts can read low, as [The ends of a run](#the-ends-of-a-run) explains. Pulses that are on their way still arrive, and can make more triggers. One that comes after the last dead time is counted in `counts().surplus_triggers`, and its particle is missed as `recorder_full`.
 
-The run only costs the time and memory of the part that it ran. Jitter can bring a pulse ahead of its particle, so that includes looking ahead by six standard deviations of the largest jitter. If a later particle's pulse has already arrived at the stop, the crossings and singles go on as far as that particle. That's next to nothing with nanoseconds of jitter, but spoils the rates if a panel's jitter is anywhere near the length of the run.
+The run only costs the time and memory of the part that it ran. Jitter can bring a pulse ahead of its particle, so that includes looking ahead by six standard deviations of the largest jitter. If a later particle's pulse has already arrived at the stop, particles go on as far as that one, though noise doesn't. That's next to nothing with nanoseconds of jitter, but spoils the rates if a panel's jitter is anywhere near the length of the run.
 
 ## Check a panel
 A check names a panel outside the rule, and gives it a gate of its own around each recorded event. The gate's ends are measured from the event's time. Both are included, and either may be negative. A panel may have many checks, so one run can scan its delay:
