@@ -1,11 +1,10 @@
 import ./ledger { Outcome }
 import ./recorder { Event }
 import ./setup { Panel, Picoseconds, Rule }
-import ./sky { Track }
 import ./source { Origin, Particle }
+import ./tests/helpers { square, straight_down }
 
-const panel = Panel { width: 1.0, length: 1.0, pulse_width: 10 }
-const track = Track { time: 0, x: 0.0, y: 0.0, z: 0.0, slope_x: 0.0, slope_y: 0.0 }
+const panel = Panel { ..square, pulse_width: 10 }
 
 // Panels 0 and 1 make the trigger, and panel 2 looks on.
 const pair = Setup {
@@ -23,7 +22,8 @@ fn pulse(panel_index: Size, time: Picoseconds, origin: Origin) -> Pulse {
 fn run(particles: [(Picoseconds, Picoseconds?)], others: [Pulse] = []) -> Report {
   var bench = Bench.new(pair), pulses = copy others
   for index, (first, second) in particles {
-    bench.receive(:crossing(Particle { track, spread: second.map(time => (time - first).abs()) }))
+    spread = second.map(time => (time - first).abs())
+    bench.receive(:crossing(Particle { track: straight_down, spread }))
     pulses.push(pulse(0, first, :crossing(index)))
     if second is some(time) { pulses.push(pulse(1, time, :crossing(index))) }
   }

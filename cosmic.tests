@@ -3,9 +3,7 @@
 import math { pi }
 import ./report { MissCounts, PanelCounts }
 import ./setup { Panel, Rule, nanosecond, microsecond, millisecond, second }
-
-const square = Panel { width: 1.0, length: 1.0 }
-const hour = 3600 * second
+import ./tests/helpers { hour, is_about, square }
 
 // Two perfect squares in the same place, which 10,000 particles cross.
 const pair = Setup {
@@ -14,9 +12,6 @@ const pair = Setup {
   flux: 100.0,
   duration: 100 * second,
 }
-
-// Allows four standard deviations.
-fn is_about(count: Int, mean: F64) -> Bool { F64(count).is_near(mean, 4.0 * mean.sqrt()) }
 
 // Returns 12 by 12 points that are spread evenly over a panel.
 fn grid(panel: Panel) -> List<(F64, F64)> {

@@ -1,13 +1,11 @@
 import random
+import ./tests/helpers { is_about }
 
 fn occurrences(rates: List<F64>, end: Picoseconds) -> List<(Picoseconds, Size)> {
   var process = Process.new(rates, end, random.new(1)), all = List<(Picoseconds, Size)>()
   while process.next_time is not none { all.push(process.advance()) }
   all
 }
-
-// Allows four standard deviations.
-fn is_about(count: Int, mean: F64) -> Bool { F64(count).is_near(mean, 4.0 * mean.sqrt()) }
 
 test "each panel gets its own rate, in order of time" {
   all = occurrences([300.0, 0.0, 700.0], 20 * second)

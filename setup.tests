@@ -1,5 +1,4 @@
-const square = Panel { width: 1.0, length: 1.0 }
-const hour = 3600 * second
+import ./tests/helpers { hour, square }
 
 fn with_panel(panel: Panel) -> Setup {
   Setup { panels: [square, panel], rule: Rule { required: [0, 1], window: 0 }, duration: second }

@@ -1,7 +1,7 @@
 import math { pi }
 import random
+import ./tests/helpers { is_about, square }
 
-const square = Panel { width: 1.0, length: 1.0 }
 const draws = 20_000
 
 // Draws equally often from each panel, which is right if they have the same area.
@@ -16,11 +16,7 @@ fn tracks_through(panels: [Panel]) -> List<Track> {
   tracks
 }
 
-// Allows four standard deviations.
-fn is_share(count: Int, share: F64) -> Bool {
-  mean = F64(draws) * share
-  F64(count).is_near(mean, 4.0 * mean.sqrt())
-}
+fn is_share(count: Int, share: F64) -> Bool { is_about(count, F64(draws) * share) }
 
 test "a slanted track crosses the panels that lie on its line" {
   track = Track { time: 500, x: 0.0, y: 0.0, z: 4.0, slope_x: 0.75, slope_y: 0.0 }

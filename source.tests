@@ -1,13 +1,13 @@
 import ./setup { Rule, nanosecond, microsecond, millisecond, second }
-
-const square = Panel { width: 1.0, length: 1.0 }
+import ./tests/helpers { hour, is_about, pulses_in, square }
 
 // At this flux, 10,000 particles cross each square.
 fn bench_of(panels: List<Panel>, required: List<Int>) -> Setup {
   Setup { panels, rule: Rule { required, window: 0 }, flux: 10_000.0, duration: second }
 }
 
-fn arrivals_of(setup: Setup) -> (List<Particle>, List<Pulse>) {
+// Reads a source to its end.
+fn output_of(setup: Setup) -> (List<Particle>, List<Pulse>) {
   var particles = List<Particle>(), pulses = List<Pulse>()
   for arrival in Source.new(setup) {
     match arrival {
@@ -22,14 +22,11 @@ fn arrivals_of(setup: Setup) -> (List<Particle>, List<Pulse>) {
   (particles, pulses)
 }
 
-// Allows four standard deviations.
-fn is_about(count: Int, mean: F64) -> Bool { F64(count).is_near(mean, 4.0 * mean.sqrt()) }
-
 test "pulses come in order, however their delays overlap" {
   slow = Panel { ..square, z: 0.1, cable_delay: 5 * millisecond, noise_rate: 3000.0 }
   shaky = Panel { ..square, jitter: millisecond, noise_rate: 1000.0 }
   echoing = Panel { ..square, afterpulse_chance: 0.5, afterpulse_delay: millisecond }
-  (_, pulses) = arrivals_of(bench_of([slow, shaky, echoing], [0, 1]))
+  (_, pulses) = output_of(bench_of([slow, shaky, echoing], [0, 1]))
   expect pulses.map(pulse => pulse.time).is_sorted()
   expect is_about(pulses.count(pulse => pulse.panel == 0 and pulse.origin is :noise), 3000.0)
   expect is_about(pulses.count(pulse => pulse.panel == 1 and pulse.origin is not :noise), 10_000.0)
@@ -38,7 +35,7 @@ test "pulses come in order, however their delays overlap" {
 
 test "a particle's pulse is delayed by its flight and its cable" {
   panels = [Panel { ..square, z: 0.3, cable_delay: 7 * nanosecond }, square]
-  (particles, pulses) = arrivals_of(bench_of(panels, [0, 1]))
+  (particles, pulses) = output_of(bench_of(panels, [0, 1]))
   expect pulses.count(pulse => pulse.origin is :crossing(_)) == 2 * particles.size
   expect pulses.any(pulse => pulse.origin is :stray)
 
@@ -52,7 +49,7 @@ test "a particle's pulse is delayed by its flight and its cable" {
 }
 
 test "jitter has the deviation that was asked for" {
-  (particles, _) = arrivals_of(bench_of([Panel { ..square, jitter: 2000 }, square], [0, 1]))
+  (particles, _) = output_of(bench_of([Panel { ..square, jitter: 2000 }, square], [0, 1]))
   expect is_about(particles.count(each => each.spread is some(gap) and gap > 2000), 3173.0)
   expect is_about(particles.count(each => each.spread is some(gap) and gap > 4000), 455.0)
 }
@@ -68,7 +65,7 @@ test "jitter is normal on both sides, far into its tails" {
 
 test "a particle has no spread if a required panel gives no pulse" {
   panels = [Panel { ..square, efficiency: 0.8 }, square, Panel { ..square, efficiency: 0.0 }]
-  (particles, pulses) = arrivals_of(bench_of(panels, [0, 1]))
+  (particles, pulses) = output_of(bench_of(panels, [0, 1]))
   expect is_about(particles.count(particle => particle.spread is none), 2000.0)
   expect particles.count(particle => particle.spread == 0) == pulses.count(each => each.panel == 0)
   expect not pulses.any(pulse => pulse.panel == 2)
@@ -82,7 +79,7 @@ test "a pulse has at most one afterpulse, which comes later by the mean delay" {
     afterpulse_delay: microsecond,
   }
 
-  (_, pulses) = arrivals_of(bench_of([panel], [0]))
+  (_, pulses) = output_of(bench_of([panel], [0]))
   afterpulses = pulses.count(pulse => pulse.origin is :afterpulse)
   expect pulses.size == 2 * afterpulses
 
@@ -106,7 +103,7 @@ test "an afterpulse comes after an exponential wait, with its own panel's chance
     Panel { ..square, x: 2.0, afterpulse_chance: 0.4, afterpulse_delay: 30_000, noise_rate: 1e4 },
   ]
 
-  (_, pulses) = arrivals_of(bench_of(panels, [0]))
+  (_, pulses) = output_of(bench_of(panels, [0]))
   for index, expected in [9000.0, 8000.0] {
     waits = afterpulse_waits(pulses, index)
     expect is_about(waits.size, expected)
@@ -123,9 +120,9 @@ test "an afterpulse comes after an exponential wait, with its own panel's chance
 test "noise goes down its panel's cable, and still arrives after the run has ended" {
   noisy = Panel { ..square, noise_rate: 1000.0 }
   setup = Setup { ..bench_of([noisy, noisy], [0]), flux: 0.0 }
-  (_, pulses) = arrivals_of(setup)
+  (_, pulses) = output_of(setup)
   (_, delayed) =
-    arrivals_of(Setup { ..setup, panels: [noisy, Panel { ..noisy, cable_delay: second }] })
+    output_of(Setup { ..setup, panels: [noisy, Panel { ..noisy, cable_delay: second }] })
 
   expect is_about(pulses.size, 2000.0) and pulses.all(pulse => 0 <= pulse.time < second)
   expect delayed
@@ -138,9 +135,9 @@ test "a seed's particles don't depend on the noise or the afterpulses" {
   quiet = Panel { ..square, jitter: 500, efficiency: 0.9 }
   noisy = Panel { ..quiet, noise_rate: 1000.0, afterpulse_chance: 0.2 }
   setup = bench_of([quiet, quiet], [0, 1])
-  (particles, _) = arrivals_of(setup)
-  expect arrivals_of(Setup { ..setup, panels: [noisy, quiet] }).0 == particles
-  expect arrivals_of(Setup { ..setup, seed: 1 }).0 != particles
+  (particles, _) = output_of(setup)
+  expect output_of(Setup { ..setup, panels: [noisy, quiet] }).0 == particles
+  expect output_of(Setup { ..setup, seed: 1 }).0 != particles
 }
 
 // They're wide, close and out of line, so that slanted tracks cross some sets of them and not
@@ -152,7 +149,7 @@ const staggered: List<Panel> = [
   Panel { x: 0.1, y: 0.2, z: 0.1, width: 1.1, length: 0.7 },
 ]
 
-fn tracks_of(setup: Setup) -> List<Track> { arrivals_of(setup).0.map(particle => particle.track) }
+fn tracks_of(setup: Setup) -> List<Track> { output_of(setup).0.map(particle => particle.track) }
 
 // This doesn't call the library's own test.
 fn passes_through(track: Track, panel: Panel) -> Bool {
@@ -189,7 +186,7 @@ fn with_noise_and_echoes(panel: Panel) -> Panel {
 }
 
 test "the window, the dead time and the pulse widths don't change a seed's pulses" {
-  time = each(1, 30 * nanosecond, millisecond, 3600 * second)
+  time = each(1, 30 * nanosecond, millisecond, hour)
   changed = each(
     Setup { ..lively, rule: Rule { ..lively.rule, window: time } },
     Setup { ..lively, dead_time: time },
@@ -211,7 +208,7 @@ test "a seed's tracks don't depend on how the panels respond" {
 }
 
 fn unlabeled_pulses(setup: Setup) -> List<Pulse> {
-  arrivals_of(setup).1.map(pulse => {
+  output_of(setup).1.map(pulse => {
     if pulse.origin is :crossing(_) { Pulse { ..pulse, origin: :stray } } else { pulse }
   })
 }
@@ -226,13 +223,9 @@ test "the rule changes only the labels of a seed's pulses" {
 test "a panel's efficiency takes nothing from its noise or its chance of an afterpulse" {
   efficiency = each(0.0, 0.5)
   panel = Panel { ..square, efficiency, noise_rate: 4000.0, afterpulse_chance: 0.5 }
-  (_, pulses) = arrivals_of(bench_of([panel], [0]))
+  (_, pulses) = output_of(bench_of([panel], [0]))
   expect is_about(pulses.count(pulse => pulse.origin is :noise), 4000.0)
   expect is_about(pulses.count(pulse => pulse.origin is :afterpulse), 2000.0 + 5000.0 * efficiency)
-}
-
-fn pulses_in(arrivals: [Arrival]) -> List<Pulse> {
-  arrivals.filter_map(arrival => if arrival is :pulse(pulse) { pulse } else { none })
 }
 
 test "a source that's stopped gives the pulses of a shorter run" {
@@ -249,15 +242,15 @@ test "a source that's stopped gives the pulses of a shorter run" {
   expect time <= end <= time + 6 * jitter
 
   // Noise stops at once, and particles at the end that was returned.
-  noise = arrivals_of(Setup { ..setup, duration: max(time + 1, 0) }).1
-  particles = arrivals_of(Setup { ..setup, duration: end + 1 }).1
+  noise = output_of(Setup { ..setup, duration: max(time + 1, 0) }).1
+  particles = output_of(Setup { ..setup, duration: end + 1 }).1
   expected = noise.filter(pulse => pulse.origin is :noise)
     + particles.filter(pulse => pulse.origin is not :noise)
   expect pulses_in(arrivals + (take source).list()) == expected.sorted_by(pulse => pulse.time)
 
   // It only ends late for a particle whose pulse had come.
   if end > time {
-    sooner = arrivals_of(Setup { ..setup, duration: end }).1
+    sooner = output_of(Setup { ..setup, duration: end }).1
     expect pulses_in(arrivals).any(pulse => not sooner.has(pulse))
   }
 }

@@ -5,17 +5,7 @@ import ../cosmic { run }
 import ../report { Report }
 import ../setup { Check, Panel, Picoseconds, Rule, Setup }
 import ../setup { nanosecond, microsecond, millisecond, second }
-
-const hour = 3600 * second
-const square = Panel { width: 1.0, length: 1.0 }
-
-// It makes 1700 events, all real. Panel 1 is the one that's checked.
-const stack = Setup {
-  panels: [square, square, square],
-  rule: Rule { required: [0, 2], window: 30 * nanosecond },
-  duration: 10 * second,
-  seed: 1,
-}
+import ./helpers { hour, square, stack, with_middle, with_trusted }
 
 const zero = CheckTotals {
   accident: 0,
@@ -30,8 +20,6 @@ const zero = CheckTotals {
 
 const all_seen = CheckTotals { ..zero, seen: 1700, fired: 1700 }
 const all_outside = CheckTotals { ..zero, out_of_gate: 1700 }
-
-fn with_middle(panel: Panel) -> Setup { Setup { ..stack, panels: [square, panel, square] } }
 
 fn run_with(setup: Setup, gates: [(Picoseconds, Picoseconds)]) -> Report {
   checks = gates.map(((opens, closes)) => Check { panel: 1, opens, closes })
@@ -60,8 +48,7 @@ test "one run scans a panel's delay" {
 
 test "a gate may be in the trigger's own picosecond, or before it" {
   cable_delay = each(0, microsecond)
-  trusted = Panel { ..square, cable_delay }
-  setup = Setup { ..stack, panels: [trusted, square, trusted] }
+  setup = with_trusted(Panel { ..square, cable_delay })
   expect totals_of(run_with(setup, [(-cable_delay, -cable_delay)])) == [all_seen]
 }
 
@@ -115,7 +102,7 @@ test "an accident's readings are all by chance" {
 
 test "a pulse that's an hour from its event is out of the gate, and not missing" {
   far = Panel { ..square, cable_delay: hour }
-  setup = each(with_middle(far), Setup { ..stack, panels: [far, square, far] })
+  setup = each(with_middle(far), with_trusted(far))
   expect totals_of(run_with(setup, [(-30 * nanosecond, 30 * nanosecond)])) == [all_outside]
 }
 

@@ -4,18 +4,7 @@ import ../cosmic { run }
 import ../recorder { Event }
 import ../report { Report }
 import ../setup { Check, Panel, Rule, Setup, nanosecond, millisecond, second }
-
-const square = Panel { width: 1.0, length: 1.0 }
-
-// Without a limit it makes 1700 events, all real.
-const stack = Setup {
-  panels: [square, square, square],
-  rule: Rule { required: [0, 2], window: 30 * nanosecond },
-  duration: 10 * second,
-  seed: 1,
-}
-
-fn with_middle(panel: Panel) -> Setup { Setup { ..stack, panels: [square, panel, square] } }
+import ./helpers { square, stack, with_middle }
 
 // Whether README.md says that this event's gate is read in full.
 fn is_whole(event: Event, gate: Check, setup: Setup, report: Report) -> Bool {

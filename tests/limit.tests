@@ -4,19 +4,9 @@ import ../cosmic { run }
 import ../recorder { Event }
 import ../report { Report }
 import ../setup { Check, Panel, Rule, Setup, nanosecond, microsecond, millisecond, second }
+import ./helpers { hour, square, stack, with_trusted }
 
-const longest = 100 * 24 * 3600 * second
-const square = Panel { width: 1.0, length: 1.0 }
-
-// Without a limit it makes 1700 events, all real.
-const stack = Setup {
-  panels: [square, square, square],
-  rule: Rule { required: [0, 2], window: 30 * nanosecond },
-  duration: 10 * second,
-  seed: 1,
-}
-
-fn with_trusted(panel: Panel) -> Setup { Setup { ..stack, panels: [panel, square, panel] } }
+const longest = 100 * 24 * hour
 
 test "a run stops at the event that reaches its limit" {
   (limit, elapsed) = each((1, 6_523_871_105), (1000, 5_829_194_628_936), (1700, 9_996_469_390_429))

@@ -8,8 +8,8 @@ import ../ledger { Miss, Outcome }
 import ../recorder { Event, Truth }
 import ../report { Report }
 import ../setup { Check, Panel, Rule, Setup }
-import ../sky { Track }
 import ../source { Arrival, Origin, Particle, Pulse, Source }
+import ./helpers { pulses_in, square, straight_down }
 
 // The model names each pulse by its position in the order of arrival, which settles ties.
 data Trigger { at: Int, used: List<Int> }
@@ -134,10 +134,6 @@ fn expect_checks(report: Report, setup: Setup, pulses: [Pulse]) {
   }
 }
 
-fn pulses_in(arrivals: [Arrival]) -> List<Pulse> {
-  arrivals.filter_map(arrival => if arrival is :pulse(pulse) { pulse } else { none })
-}
-
 fn expect_agreement(report: Report, setup: Setup, arrivals: [Arrival]) -> List<Outcome> {
   pulses = pulses_in(arrivals)
   Prediction { events, outcomes, ignored, surplus } =
@@ -170,10 +166,9 @@ fn checks_of(gates: [Gate], panel_count: Size, required: [Int]) -> List<Check> {
 }
 
 const rules: List<List<Int>> = [[1], [2, 0], [0, 1, 2]]
-const track = Track { time: 0, x: 0.0, y: 0.0, z: 0.0, slope_x: 0.0, slope_y: 0.0 }
 
-// Each cause comes with the time since the one before.
-fn arrivals_of(causes: [(Tick, Cause)], required: [Int]) -> List<Arrival> {
+// Stands in for a source. Each cause comes with the time since the one before.
+fn scripted_arrivals(causes: [(Tick, Cause)], required: [Int]) -> List<Arrival> {
   var crossings = List<Arrival>(), pulses = List<Pulse>(), now = 0
   for (gap, cause) in causes {
     now += gap
@@ -187,7 +182,7 @@ fn arrivals_of(causes: [(Tick, Cause)], required: [Int]) -> List<Arrival> {
 
         times = required.filter_map(panel => delays[panel]).sorted()
         spread = if times.size == required.size { times[times.size - 1] - times[0] } else { none }
-        crossings.push(:crossing(Particle { track, spread }))
+        crossings.push(:crossing(Particle { track: straight_down, spread }))
       }
     }
   }
@@ -203,11 +198,11 @@ test "the bench agrees with the model on any pulses" (
   gates: List<Gate>,
   limit: Limit,
 ) {
-  panels = widths.map(pulse_width => Panel { width: 1.0, length: 1.0, pulse_width })
+  panels = widths.map(pulse_width => Panel { ..square, pulse_width })
   for required in rules {
     checks = checks_of(gates, 3, required)
     setup = Setup { panels, rule: Rule { required, window }, dead_time, duration: 0, checks }
-    arrivals = arrivals_of(causes, required)
+    arrivals = scripted_arrivals(causes, required)
     for variant in [setup, Setup { ..setup, max_events: limit }] {
       var bench = Bench.new(variant)
       for arrival in arrivals { bench.receive(arrival) }
@@ -218,8 +213,7 @@ test "the bench agrees with the model on any pulses" (
 
 test "the bench agrees with the model in a crowded run" {
   panel = Panel {
-    width: 1.0,
-    length: 1.0,
+    ..square,
     efficiency: 0.9,
     noise_rate: 1e7,
     jitter: 5000,
@@ -243,7 +237,7 @@ test "the bench agrees with the model in a crowded run" {
 }
 
 test "checks of two panels agree with the model in a crowded run" {
-  panel = Panel { width: 1.0, length: 1.0, noise_rate: 1e7, jitter: 3000, pulse_width: 4000 }
+  panel = Panel { ..square, noise_rate: 1e7, jitter: 3000, pulse_width: 4000 }
   early = Panel { ..panel, x: 0.3, efficiency: 0.7, afterpulse_chance: 0.3, afterpulse_delay: 9000 }
   late = Panel { ..early, x: -0.3, z: 0.1, cable_delay: 600_000 }
   trusted = Panel { ..panel, cable_delay: 300_000 }
