@@ -268,7 +268,8 @@ fn first_wait(take rng: Rng) -> Picoseconds {
   Process.new([1e4], second, rng).next_time else panic("something happens in a second")
 }
 
-test "no two jobs or seeds share their random numbers" {
+// Seeds that differ by a small multiple of 0x9E3779B97F4A7C15 can share their numbers.
+test "each job of these five seeds starts with a different random number" {
   draws = [0, 1, 2, 1 << 32, 1 << 62].flat_map(seed => first_draws(u64(seed)))
   expect Set.of(draws).size == 25
 }

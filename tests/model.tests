@@ -1,5 +1,8 @@
-// Compares the bench with a slow model that sees all of the pulses at once. It shares only types
-// with the library.
+// Compares the bench with a slow model that sees all of the pulses at once.
+//
+// The model has its own electronics, misses and verdicts. It relies on the library for two things,
+// which source.tests and sky.tests cover: `Source` gives it a whole run's pulses, and
+// `Track.crosses` tells it whether a particle went past a panel.
 
 import ../bench { Bench }
 import ../checker { Verdict }
