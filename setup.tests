@@ -1,4 +1,4 @@
-import ./tests/helpers { hour, square }
+import ./tests/helpers { hour, square, stack, with_middle }
 
 fn with_panel(panel: Panel) -> Setup {
   Setup { panels: [square, panel], rule: Rule { required: [0, 1], window: 0 }, duration: second }
@@ -105,4 +105,25 @@ test "a gate is within an hour of its event, and doesn't close before it opens" 
   bad = each(-hour - 1, hour + 1, Int.min_value(), Int.max_value())
   expect refusal_of_check(1, bad, 0) == "check 1: opens must be a time within an hour of the event"
   expect refusal_of_check(1, 0, bad) == "check 1: closes must be a time within an hour of the event"
+}
+
+test "a refusal names the first of several slips" {
+  var setup = Setup {
+    ..with_middle(Panel { ..square, efficiency: 2.0 }),
+    rule: Rule { required: [0, 2, 0], window: 2 * hour },
+    max_events: 0,
+    checks: [Check { panel: 0, opens: 0, closes: 0 }],
+  }
+
+  expect refusal(setup) == "panel 1: efficiency must be from 0 to 1"
+  setup.panels = stack.panels
+  expect refusal(setup) == "the rule requires panel 0 twice"
+  setup.rule.required = stack.rule.required
+  expect refusal(setup) == "window must be from 0 to an hour"
+  setup.rule.window = stack.rule.window
+  expect refusal(setup) == "max_events must be at least 1"
+  setup.max_events = 1
+  expect refusal(setup) == "check 0: panel 0 is required by the rule"
+  setup.checks[0].panel = 1
+  expect refusal(setup) == "accepted"
 }

@@ -128,3 +128,16 @@ test "the longest run works with the longest delays and gates" {
   totals = report.checks[0].totals
   expect totals.seen > 0 and totals.seen + totals.out_of_gate == report.counts.real
 }
+
+test "results are in the order of the checks, however those mix their panels" {
+  checks = [(3, 20), (1, 20), (3, 10), (1, 10), (3, 20)].map(((panel, delay)) => {
+    Check { panel, opens: delay * nanosecond, closes: delay * nanosecond }
+  })
+
+  panels = [0, 10, 0, 20].map(delay => Panel { ..square, cable_delay: delay * nanosecond })
+  report = run(Setup { ..stack, panels, checks })
+  seen = CheckTotals { ..zero, seen: 1752, fired: 1752 }
+  outside = CheckTotals { ..zero, out_of_gate: 1752 }
+  expect report.events.size == 1752
+  expect totals_of(report) == [seen, outside, outside, seen, seen]
+}

@@ -1,9 +1,9 @@
-// Gates and readouts near the ends of a run.
+// Gates, readouts and accidents near the ends of a run.
 
 import ../cosmic { run }
 import ../recorder { Event }
 import ../report { Report }
-import ../setup { Check, Panel, Rule, Setup, nanosecond, millisecond, second }
+import ../setup { Check, Panel, Rule, Setup, microsecond, millisecond, second }
 import ./helpers { square, stack, with_middle }
 
 // Whether README.md says that this event's gate is read in full.
@@ -42,6 +42,29 @@ test "the last event's readout has no noise after it" {
   expect event.other_firings.size == 17 and run(setup).events[0].other_firings.size == 37
   expect event.other_firings.all(firing => firing.time <= event.time)
   expect not is_whole(event, readout_of(setup), setup, report)
+}
+
+test "the first events' early gates close before the noise has started" {
+  gate = Check { panel: 1, opens: -1100 * millisecond, closes: -second }
+  report = run(Setup { ..with_middle(Panel { ..square, noise_rate: 1000.0 }), checks: [gate] })
+  expect report.events.size == 1700 and report.checks[0].totals.fired == 1530
+  for index, event in report.events {
+    expect (report.checks[0].readings[index] is none) == (event.time < second)
+  }
+}
+
+test "a cable that's half of the duration halves the accidents, and leaves the singles" {
+  (cable_delay, accidents) = each((0, 1996), (5 * second, 974))
+  noisy = Panel { ..square, noise_rate: 10_000.0 }
+  report = run(Setup {
+    ..stack,
+    panels: [noisy, square, Panel { ..noisy, cable_delay }],
+    rule: Rule { ..stack.rule, window: microsecond },
+    flux: 0.0,
+  })
+
+  expect report.counts.accidents == accidents
+  expect report.panels.map(panel => panel.firings) == [99_623, 0, 99_908]
 }
 
 type Tick = Int where 0 <= it <= 20

@@ -4,7 +4,7 @@ import ../cosmic { run }
 import ../recorder { Event }
 import ../report { Report }
 import ../setup { Check, Panel, Rule, Setup, nanosecond, microsecond, millisecond, second }
-import ./helpers { hour, square, stack, with_trusted }
+import ./helpers { hour, square, stack, with_middle, with_trusted }
 
 const longest = 100 * 24 * hour
 
@@ -138,4 +138,12 @@ test "a particle whose pulse came early keeps its event" {
   }
 
   expect early > 50
+}
+
+test "particles go on past the limit, as far as one whose pulse came early" {
+  shaky = with_middle(Panel { ..square, jitter: second })
+  report = run(Setup { ..shaky, duration: longest, max_events: 1000 })
+  expect report.elapsed == 5_829_194_628_936
+  expect report.crossings.size == 1349 and report.counts.missed.recorder_full == 349
+  expect report.panels.map(panel => panel.pulses) == [1349, 1349, 1349]
 }
