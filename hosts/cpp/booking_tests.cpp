@@ -1,4 +1,4 @@
-// Tests README.md's example of booking the bench, which test/hosts.sh copies to booking.inc.
+// Tests README.md's example of booking the bench, which test/readme.sh copies to booking.inc.
 #include <sys/resource.h>
 
 #include <cstdio>
