@@ -3,5 +3,5 @@
 set -eu
 . test/support/build.sh
 
-build tests hosts/cpp/tests.cpp
+build tests hosts/cpp/tests/main.cpp hosts/cpp/tests/*_tests.cpp
 "$work/tests"

@@ -25,5 +25,5 @@ expect_equal "the booking's minutes, to one decimal" \
   "$(echo "$output" | sed -n 's/^10000 events take \([0-9]*\.[0-9]\)[0-9]* minutes$/\1/p')" 72.4
 
 example 'Stop at a number of events' >"$work/booking.inc"
-build booking_tests hosts/cpp/booking_tests.cpp
+build booking_tests hosts/cpp/tests/main.cpp hosts/cpp/tests/readme_booking.cpp
 "$work/booking_tests"

@@ -1,31 +1,28 @@
 // Tests README.md's example of booking the bench, which test/readme.sh copies to booking.inc.
+// It's a program of its own, since it watches the memory of the whole process.
 #include <sys/resource.h>
 
-#include <cstdio>
-#include <cstdlib>
 #include <iostream>
 #include <sstream>
 #include <thread>
 
 #include "cosmic.hpp"
+#include "testing.hpp"
 
 using namespace std::chrono_literals;
 
 namespace {
-
-[[noreturn]] void fail(const std::string &why) {
-  std::fprintf(stderr, "README.md's booking %s\n", why.c_str());
-  std::_Exit(1);
-}
 
 // Ends the tests before a runaway example fills the machine.
 void watch_memory(std::stop_token stop) {
   for (; !stop.stop_requested(); std::this_thread::sleep_for(10ms)) {
     rusage usage;
     getrusage(RUSAGE_SELF, &usage);
-    if (usage.ru_maxrss > 500'000) fail("took over 500 MB");
+    if (usage.ru_maxrss > 500'000) fail("the example took over 500 MB");
   }
 }
+
+const std::jthread watcher(watch_memory);
 
 // Returns what the example tells its user.
 std::string book(const cosmic::Panel &top, const cosmic::Panel &bottom) {
@@ -39,15 +36,15 @@ std::string book(const cosmic::Panel &top, const cosmic::Panel &bottom) {
 
 void expect_out_of_memory(const cosmic::Panel &top, const cosmic::Panel &bottom) {
   const std::string told = book(top, bottom);
-  if (told.find("memory") == told.npos) fail("didn't say that it ran out of memory, but: " + told);
+  if (told.find("memory") == told.npos) fail("the example didn't say that it ran out of memory, but: " + told);
 }
 
 const cosmic::Panel plain = {.width = 1, .length = 1};
 
-void a_wrong_cable_is_reported() { expect_out_of_memory(plain, {.width = 1, .length = 1, .cable_delay = 100ns}); }
+TEST(a_wrong_cable_is_reported) { expect_out_of_memory(plain, {.width = 1, .length = 1, .cable_delay = 100ns}); }
 
 // Each of these benches records too little to reach the limit, and fills the memory in another way.
-void any_bench_that_falls_short_is_reported() {
+TEST(any_bench_that_falls_short_is_reported) {
   const cosmic::Panel slips[] = {
       {.width = 1, .length = 1, .efficiency = 0},  // no_pulse
       {.width = 1, .length = 1, .jitter = 1s},  // out_of_window
@@ -64,9 +61,3 @@ void any_bench_that_falls_short_is_reported() {
 }
 
 }  // namespace
-
-int main() {
-  const std::jthread watcher(watch_memory);
-  any_bench_that_falls_short_is_reported();
-  a_wrong_cable_is_reported();
-}

@@ -1,7 +1,6 @@
 // Tests the library as a C++ program sees it.
 #include <algorithm>
 #include <array>
-#include <cstdio>
 #include <cstdlib>
 #include <cstring>
 #include <functional>
@@ -12,18 +11,11 @@
 #include <utility>
 
 #include "cosmic.hpp"
+#include "testing.hpp"
 
 using namespace std::chrono_literals;
 
-#define EXPECT(condition) expect(condition, __LINE__, #condition)
-
 namespace {
-
-void expect(bool is_true, int line, const char *condition) {
-  if (is_true) return;
-  std::printf("tests.cpp:%d: failed: %s\n", line, condition);
-  std::exit(1);
-}
 
 // Allows four standard deviations.
 bool is_about(double count, double mean) { return std::abs(count - mean) <= 4 * std::sqrt(mean); }
@@ -44,7 +36,7 @@ const cosmic::Panel plain = {.width = 1, .length = 1};
 // It makes 1700 events, all real.
 cosmic::Setup stack() { return {.panels = {plain, plain, plain}, .rule = {{0, 2}, 30ns}, .duration = 10s, .seed = 1}; }
 
-void events_follow_the_rule() {
+TEST(events_follow_the_rule) {
   const cosmic::Run run(crowded_bench(1));
   EXPECT(run.counts().real > 0 && run.counts().accidents > 0);
 
@@ -65,7 +57,7 @@ void events_follow_the_rule() {
   }
 }
 
-void each_crossing_is_counted_once() {
+TEST(each_crossing_is_counted_once) {
   const cosmic::Run run(crowded_bench(2));
   std::int64_t recorded = 0;
   std::array<std::int64_t, 5> missed{};
@@ -90,7 +82,7 @@ void each_crossing_is_counted_once() {
   EXPECT(counts.missed.recorder_busy == missed[cosmic_Miss_recorder_busy]);
 }
 
-void a_square_centimeter_sees_one_particle_a_minute() {
+TEST(a_square_centimeter_sees_one_particle_a_minute) {
   const cosmic::Run run({.panels = {{.x = 3, .y = -2, .width = 0.02, .length = 0.005, .cable_delay = 1.5ns}},
                          .rule = {{0}, 0ns},
                          .duration = 2400h});
@@ -142,7 +134,7 @@ bool matches(const cosmic::Run &run, const cosmic_Setup &setup) {
 
 // No two numbers are alike, so a swap shows too. The fields go by position, so one that's added to
 // the library is a build error here until it has a value.
-void every_setting_reaches_the_library() {
+TEST(every_setting_reaches_the_library) {
   const cosmic::Run run({
       .panels = {{0.01, -0.02, 0.3, 1.1, 0.9, 0.85, 1e6, 3ns, 4ns, 21ns, 0.15, 110ns},
                  {-0.03, 0.04, 0.2, 1.2, 0.8, 0.75, 2e6, 5ns, 6ns, 22ns, 0.25, 120ns},
@@ -179,7 +171,7 @@ void every_setting_reaches_the_library() {
   }
 }
 
-void settings_that_are_left_out_mean_a_perfect_bench() {
+TEST(settings_that_are_left_out_mean_a_perfect_bench) {
   const cosmic::Panel panel;
   EXPECT(panel.x == 0 && panel.y == 0 && panel.z == 0 && panel.efficiency == 1);
   EXPECT(panel.noise_rate == 0 && panel.afterpulse_chance == 0);
@@ -190,7 +182,7 @@ void settings_that_are_left_out_mean_a_perfect_bench() {
   EXPECT(setup.checks.empty() && !setup.max_events);
 }
 
-void a_time_is_rounded_to_the_nearest_picosecond() {
+TEST(a_time_is_rounded_to_the_nearest_picosecond) {
   for (auto [given, rounded] : {std::pair{1000.4, 1000}, {1000.6, 1001}}) {
     const cosmic::Run run({.panels = {{.width = 1, .length = 1, .cable_delay = cosmic::Time(given)}},
                            .rule = {{0}, 0ns},
@@ -200,7 +192,7 @@ void a_time_is_rounded_to_the_nearest_picosecond() {
 }
 
 // The middle panel's readout has every firing that these gates can hold, so it says what they should read.
-void readings_agree_with_the_readout() {
+TEST(readings_agree_with_the_readout) {
   cosmic::Setup setup = crowded_bench(4);
   setup.checks = {{1, -25ns, 25ns}, {1, -20ns, -3ns}, {1, 2ns, 11ns}};
   const cosmic::Run run(setup);
@@ -238,7 +230,7 @@ void readings_agree_with_the_readout() {
 }
 
 // The panel's pulse comes a picosecond before each event.
-void a_gate_is_rounded_to_the_nearest_picosecond() {
+TEST(a_gate_is_rounded_to_the_nearest_picosecond) {
   const cosmic::Panel trusted = {.width = 1, .length = 1, .cable_delay = cosmic::Time(1)};
   cosmic::Setup setup = {.panels = {trusted, {.width = 1, .length = 1}, trusted}, .rule = {{0, 2}, 30ns},
                          .duration = 10s, .seed = 1};
@@ -258,7 +250,7 @@ std::string refusal(std::function<void(cosmic::Setup &)> change) {
   return "accepted";
 }
 
-void a_bad_setup_throws() {
+TEST(a_bad_setup_throws) {
   EXPECT(refusal([](auto &setup) { setup = {}; }) == "the rule must require at least one panel");
   EXPECT(refusal([](auto &setup) { setup.panels.pop_back(); }) == "the rule requires panel 2, which doesn't exist");
   EXPECT(refusal([](auto &setup) { setup.panels[1].efficiency = NAN; }) == "panel 1: efficiency must be from 0 to 1");
@@ -271,7 +263,7 @@ void a_bad_setup_throws() {
   EXPECT(refusal([](auto &setup) { setup.duration = 220 * 24h; }) == "duration must be from 0 to 100 days");
 }
 
-void a_bad_check_throws() {
+TEST(a_bad_check_throws) {
   const auto after_a_good_one = [](cosmic::Check check) {
     return refusal([=](auto &setup) { setup.checks = {{1, -30ns, 30ns}, check}; });
   };
@@ -303,7 +295,7 @@ bool fits_in(std::size_t bytes, const cosmic::Setup &setup) {
   return true;
 }
 
-void only_the_results_take_memory() {
+TEST(only_the_results_take_memory) {
   EXPECT(!fits_in(megabyte, crowded_bench(0)));
 
   // Ten million pulses go by, and make a few hundred accidents.
@@ -311,7 +303,7 @@ void only_the_results_take_memory() {
   EXPECT(fits_in(megabyte, {.panels = {noisy, noisy, noisy}, .rule = {{0, 1}, 50ns}, .flux = 0, .duration = 1h}));
 }
 
-void a_run_that_stops_early_costs_only_what_it_ran() {
+TEST(a_run_that_stops_early_costs_only_what_it_ran) {
   const cosmic::Panel panel = {.width = 1, .length = 1};
   const auto start = std::chrono::steady_clock::now();
   const cosmic::Run run(
@@ -321,7 +313,7 @@ void a_run_that_stops_early_costs_only_what_it_ran() {
   EXPECT(run.events().size() == 1000 && run.counts().real == 1000 && run.elapsed() == 5'829'194'628'936);
 }
 
-void a_short_run_shows_why_a_long_one_ran_out_of_memory() {
+TEST(a_short_run_shows_why_a_long_one_ran_out_of_memory) {
   cosmic::Setup setup = stack();
   setup.duration = 2400h;
   setup.max_events = 1000;
@@ -337,7 +329,7 @@ void a_short_run_shows_why_a_long_one_ran_out_of_memory() {
 }
 
 // This is panel_check.cpp's bench.
-void ten_thousand_events_take_the_workshop_94_minutes() {
+TEST(ten_thousand_events_take_the_workshop_94_minutes) {
   const auto panel_at = [](double z, double efficiency, cosmic::Time cable_delay) {
     return cosmic::Panel{.z = z, .width = 0.3, .length = 0.3, .efficiency = efficiency, .noise_rate = 800,
                          .cable_delay = cable_delay, .jitter = 1.5ns, .pulse_width = 20ns,
@@ -362,7 +354,7 @@ std::size_t results_budget(const cosmic::Run &run) {
          run.checks().size() * (4000 + 200 * run.events().size());
 }
 
-void a_slow_recorder_fits_in_its_budget() {
+TEST(a_slow_recorder_fits_in_its_budget) {
   const cosmic::Panel panel = {.width = 1, .length = 1};
   const cosmic::Setup setup = {.panels = {panel, panel}, .rule = {{0, 1}, 50ns}, .dead_time = 1s, .duration = 10min};
   EXPECT(fits_in(results_budget(cosmic::Run(setup)), setup));
@@ -370,7 +362,7 @@ void a_slow_recorder_fits_in_its_budget() {
 
 // Each bench's results are mostly of another kind. The library's lists grow in jumps, so each is
 // tried at durations that span a doubling.
-void every_kind_of_run_fits_in_its_budget() {
+TEST(every_kind_of_run_fits_in_its_budget) {
   const cosmic::Panel quiet = {.width = 1, .length = 1};
   const cosmic::Panel blind = {.width = 1, .length = 1, .efficiency = 0};
   const cosmic::Panel noisy = {.width = 1, .length = 1, .noise_rate = 40'000};
@@ -391,7 +383,7 @@ void every_kind_of_run_fits_in_its_budget() {
 }
 
 // A check costs the most when it's its panel's only one, and the most for each event when there are few.
-void checks_fit_in_their_budget() {
+TEST(checks_fit_in_their_budget) {
   const cosmic::Panel quiet = {.width = 1, .length = 1};
   struct Bench {
     int panels, checks;
@@ -408,7 +400,7 @@ void checks_fit_in_their_budget() {
   }
 }
 
-void checks_keep_only_what_a_gate_can_need() {
+TEST(checks_keep_only_what_a_gate_can_need) {
   const cosmic::Panel quiet = {.width = 1, .length = 1};
   const cosmic::Panel noisy = {.width = 1, .length = 1, .noise_rate = 10'000};
 
@@ -426,7 +418,7 @@ void checks_keep_only_what_a_gate_can_need() {
 }
 
 // Each of these has to hold all of its checked panels' pulses, for which README.md allows 100 bytes each.
-void pulses_that_checks_hold_fit_in_their_budget() {
+TEST(pulses_that_checks_hold_fit_in_their_budget) {
   const cosmic::Panel quiet = {.width = 1, .length = 1};
   const cosmic::Panel noisy = {.width = 1, .length = 1, .noise_rate = 100'000};
   const cosmic::Setup early_gate = {.panels = {quiet, noisy}, .rule = {{0}, 0ns}, .checks = {{1, -1h, 0s}}};
@@ -517,7 +509,7 @@ bool has_a_fair_budget(const cosmic::Setup &setup, std::size_t crossings, std::s
   return fits_in(budget, setup) && !fits_in(budget / 5, setup);
 }
 
-void runs_that_hold_many_pulses_have_a_fair_budget() {
+TEST(runs_that_hold_many_pulses_have_a_fair_budget) {
   cosmic::Setup long_cable = {.panels = {plain, plain}, .rule = {{0, 1}, 30ns}, .duration = 5s};
   long_cable.panels[0].noise_rate = 100'000;
   cosmic::Setup slow_afterpulse = long_cable;
@@ -552,7 +544,7 @@ cosmic::Setup grid(int n) {
   return setup;
 }
 
-void grids_have_a_fair_budget() {
+TEST(grids_have_a_fair_budget) {
   for (int n : {80, 100}) {
     const cosmic::Run run(grid(n));
     std::size_t firings = 0;
@@ -628,7 +620,7 @@ cosmic::Setup draw_bench(Dice &dice) {
   return setup;
 }
 
-void any_bench_gives_the_same_results_within_its_budget() {
+TEST(any_bench_gives_the_same_results_within_its_budget) {
   Dice dice;
   for (int trial = 0; trial < 250; trial++) EXPECT(is_the_same_within_its_budget(draw_bench(dice)));
 }
@@ -661,13 +653,13 @@ cosmic::Setup draw_large_bench(Dice &dice) {
   return setup;
 }
 
-void any_large_bench_gives_the_same_results_within_its_budget() {
+TEST(any_large_bench_gives_the_same_results_within_its_budget) {
   Dice dice;
   for (int trial = 0; trial < 40; trial++) EXPECT(is_the_same_within_its_budget(draw_large_bench(dice)));
 }
 
 // On average hardly any pulses are waiting, but each particle makes 16,400 at once.
-void a_deep_stack_fits_in_its_budget() {
+TEST(a_deep_stack_fits_in_its_budget) {
   cosmic::Setup setup = {.panels = std::vector(8200, cosmic::Panel{.width = 1, .length = 1, .afterpulse_chance = 1}),
                          .rule = {{0}, 30ns}, .flux = 3, .duration = 1s};
   setup.panels[0].cable_delay = 100ns;
@@ -675,7 +667,7 @@ void a_deep_stack_fits_in_its_budget() {
 }
 
 // These lean on the parts of the allowance that drawn benches seldom need, at rates that span a doubling.
-void every_kind_of_wait_fits_in_its_budget() {
+TEST(every_kind_of_wait_fits_in_its_budget) {
   const cosmic::Panel late = {.width = 1, .length = 1, .cable_delay = 1h};
   for (double rate : {50'000, 60'000, 70'000, 85'000}) {
     const cosmic::Panel echoing = {.width = 1, .length = 1, .noise_rate = rate, .afterpulse_chance = 1};
@@ -706,14 +698,14 @@ concept lends_memory = requires { std::declval<Run>().events(); } || requires { 
 // A temporary is gone before a loop over its results begins, so it mustn't lend any of them.
 static_assert(lends_memory<const cosmic::Run &> && !lends_memory<cosmic::Run> && !lends_memory<const cosmic::Run>);
 
-void a_run_that_was_moved_from_is_empty() {
+TEST(a_run_that_was_moved_from_is_empty) {
   cosmic::Run run(crowded_bench(0));
   { const cosmic::Run taker = std::move(run); }
   EXPECT(run.events().empty());
 }
 
 // However runs are passed around, each shows the results that it owns, and no others.
-void a_run_shows_only_what_it_owns() {
+TEST(a_run_shows_only_what_it_owns) {
   const auto summary = [](const cosmic::Run &run) {
     return std::array<std::size_t, 5>{run.events().size(), run.crossings().size(), run.panels().size(),
                                       run.checks().size(), std::size_t(run.counts().real)};
@@ -752,7 +744,7 @@ void a_run_shows_only_what_it_owns() {
   }
 }
 
-void threads_get_the_same_runs() {
+TEST(threads_get_the_same_runs) {
   std::vector<std::future<cosmic::Run>> runs;
   for (int i = 0; i < 4; i++) runs.push_back(std::async(std::launch::async, [] { return cosmic::Run(crowded_bench(3)); }));
 
@@ -764,35 +756,3 @@ void threads_get_the_same_runs() {
 }
 
 }  // namespace
-
-int main() {
-  events_follow_the_rule();
-  each_crossing_is_counted_once();
-  a_square_centimeter_sees_one_particle_a_minute();
-  every_setting_reaches_the_library();
-  settings_that_are_left_out_mean_a_perfect_bench();
-  a_time_is_rounded_to_the_nearest_picosecond();
-  readings_agree_with_the_readout();
-  a_gate_is_rounded_to_the_nearest_picosecond();
-  a_bad_setup_throws();
-  a_bad_check_throws();
-  only_the_results_take_memory();
-  a_run_that_stops_early_costs_only_what_it_ran();
-  a_short_run_shows_why_a_long_one_ran_out_of_memory();
-  ten_thousand_events_take_the_workshop_94_minutes();
-  every_kind_of_run_fits_in_its_budget();
-  a_slow_recorder_fits_in_its_budget();
-  checks_fit_in_their_budget();
-  checks_keep_only_what_a_gate_can_need();
-  pulses_that_checks_hold_fit_in_their_budget();
-  any_bench_gives_the_same_results_within_its_budget();
-  any_large_bench_gives_the_same_results_within_its_budget();
-  runs_that_hold_many_pulses_have_a_fair_budget();
-  every_kind_of_wait_fits_in_its_budget();
-  grids_have_a_fair_budget();
-  a_deep_stack_fits_in_its_budget();
-  a_run_shows_only_what_it_owns();
-  a_run_that_was_moved_from_is_empty();
-  threads_get_the_same_runs();
-  std::puts("The C++ tests passed.");
-}
