@@ -8,30 +8,11 @@
 #include <map>
 
 #include "cosmic.hpp"
+#include "panel_check_bench.hpp"
 
 using namespace std::chrono_literals;
 
 namespace {
-
-enum { top, middle, bottom };
-
-cosmic::Panel panel_at(double z, cosmic::Time cable_delay) {
-  return {.z = z, .width = 0.3, .length = 0.3, .efficiency = 0.97, .noise_rate = 800, .cable_delay = cable_delay,
-          .jitter = 1.5ns, .pulse_width = 20ns, .afterpulse_chance = 0.05, .afterpulse_delay = 400ns};
-}
-
-cosmic::Setup workshop_bench(cosmic::Time duration) {
-  cosmic::Setup setup = {
-      .panels = {panel_at(0.6, 10ns), panel_at(0.3, 15ns), panel_at(0.0, 15ns)},
-      .rule = {.required = {top, bottom}, .window = 30ns},
-      .dead_time = 20ms,
-      .duration = duration,
-      .seed = 1,
-  };
-  setup.panels[middle].efficiency = 0.9;
-  setup.checks = {{middle, -30ns, 30ns}, {middle, -2ns, 2ns}};
-  return setup;
-}
 
 void print_count(const char *label, std::int64_t count) { std::printf("%-28s %8" PRId64 "\n", label, count); }
 
@@ -63,7 +44,7 @@ void plot_time_differences(const cosmic::Run &run, cosmic::Time window) {
   for (const cosmic_Event &event : run.events()) {
     std::int64_t times[3] = {};
     for (const cosmic_Pulse &firing : cosmic::firings(event)) times[firing.panel] = firing.time;
-    bins[std::lround((times[bottom] - times[top]) / (1000.0 * bin_ns))]++;
+    bins[std::lround((times[workshop::bottom] - times[workshop::top]) / (1000.0 * bin_ns))]++;
   }
 
   long tallest = 1;
@@ -121,7 +102,7 @@ int main(int argc, char **argv) {
   }
 
   try {
-    const cosmic::Setup setup = workshop_bench(hours * 1h);
+    const cosmic::Setup setup = workshop::bench(hours * 1h);
     const cosmic::Run run(setup);
     print_counts(run);
     plot_time_differences(run, setup.rule.window);

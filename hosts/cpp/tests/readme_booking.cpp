@@ -6,10 +6,8 @@
 #include <sstream>
 #include <thread>
 
-#include "cosmic.hpp"
+#include "benches.hpp"
 #include "testing.hpp"
-
-using namespace std::chrono_literals;
 
 namespace {
 
@@ -38,8 +36,6 @@ void expect_out_of_memory(const cosmic::Panel &top, const cosmic::Panel &bottom)
   const std::string told = book(top, bottom);
   if (told.find("memory") == told.npos) fail("the example didn't say that it ran out of memory, but: " + told);
 }
-
-const cosmic::Panel plain = {.width = 1, .length = 1};
 
 TEST(a_wrong_cable_is_reported) { expect_out_of_memory(plain, {.width = 1, .length = 1, .cable_delay = 100ns}); }
 

@@ -10,31 +10,14 @@
 #include <type_traits>
 #include <utility>
 
-#include "cosmic.hpp"
+#include "benches.hpp"
+#include "panel_check_bench.hpp"
 #include "testing.hpp"
-
-using namespace std::chrono_literals;
 
 namespace {
 
 // Allows four standard deviations.
 bool is_about(double count, double mean) { return std::abs(count - mean) <= 4 * std::sqrt(mean); }
-
-// A bench so crowded that particles are missed for every reason.
-cosmic::Setup crowded_bench(std::uint64_t seed) {
-  cosmic::Panel panel = {.width = 1, .length = 1, .efficiency = 0.9, .noise_rate = 1e6, .jitter = 8ns,
-                         .pulse_width = 20ns, .afterpulse_chance = 0.1, .afterpulse_delay = 100ns};
-  cosmic::Setup setup = {.panels = {panel, panel, panel}, .rule = {{0, 2}, 25ns}, .dead_time = 1us,
-                         .flux = 1e6, .duration = 50ms, .seed = seed};
-  setup.panels[0].z = 0.2;
-  setup.panels[1].z = 0.1;
-  return setup;
-}
-
-const cosmic::Panel plain = {.width = 1, .length = 1};
-
-// It makes 1700 events, all real.
-cosmic::Setup stack() { return {.panels = {plain, plain, plain}, .rule = {{0, 2}, 30ns}, .duration = 10s, .seed = 1}; }
 
 TEST(events_follow_the_rule) {
   const cosmic::Run run(crowded_bench(1));
@@ -231,9 +214,8 @@ TEST(readings_agree_with_the_readout) {
 
 // The panel's pulse comes a picosecond before each event.
 TEST(a_gate_is_rounded_to_the_nearest_picosecond) {
-  const cosmic::Panel trusted = {.width = 1, .length = 1, .cable_delay = cosmic::Time(1)};
-  cosmic::Setup setup = {.panels = {trusted, {.width = 1, .length = 1}, trusted}, .rule = {{0, 2}, 30ns},
-                         .duration = 10s, .seed = 1};
+  cosmic::Setup setup = stack();
+  setup.panels[0].cable_delay = setup.panels[2].cable_delay = cosmic::Time(1);
   for (double end : {-1.6, -1.4, -0.6, -0.4}) setup.checks.push_back({1, cosmic::Time(end), cosmic::Time(end)});
   const cosmic::Run run(setup);
   EXPECT(std::ranges::equal(run.checks(), std::array{0, 1700, 1700, 0}, {}, [](auto &check) { return check.totals.seen; }));
@@ -304,11 +286,11 @@ TEST(only_the_results_take_memory) {
 }
 
 TEST(a_run_that_stops_early_costs_only_what_it_ran) {
-  const cosmic::Panel panel = {.width = 1, .length = 1};
+  cosmic::Setup setup = stack();
+  setup.duration = 2400h;
+  setup.max_events = 1000;
   const auto start = std::chrono::steady_clock::now();
-  const cosmic::Run run(
-      {.panels = {panel, panel, panel}, .rule = {{0, 2}, 30ns}, .duration = 2400h, .seed = 1, .max_events = 1000},
-      2'000'000);
+  const cosmic::Run run(setup, 2'000'000);
   EXPECT(std::chrono::steady_clock::now() - start < 1s);
   EXPECT(run.events().size() == 1000 && run.counts().real == 1000 && run.elapsed() == 5'829'194'628'936);
 }
@@ -328,20 +310,10 @@ TEST(a_short_run_shows_why_a_long_one_ran_out_of_memory) {
   EXPECT(trial.events().empty() && trial.crossings().size() == 1700 && trial.counts().missed.out_of_window == 1700);
 }
 
-// This is panel_check.cpp's bench.
 TEST(ten_thousand_events_take_the_workshop_94_minutes) {
-  const auto panel_at = [](double z, double efficiency, cosmic::Time cable_delay) {
-    return cosmic::Panel{.z = z, .width = 0.3, .length = 0.3, .efficiency = efficiency, .noise_rate = 800,
-                         .cable_delay = cable_delay, .jitter = 1.5ns, .pulse_width = 20ns,
-                         .afterpulse_chance = 0.05, .afterpulse_delay = 400ns};
-  };
-  const cosmic::Run run({.panels = {panel_at(0.6, 0.97, 10ns), panel_at(0.3, 0.9, 15ns), panel_at(0, 0.97, 15ns)},
-                         .rule = {{0, 2}, 30ns},
-                         .dead_time = 20ms,
-                         .duration = 2400h,
-                         .seed = 1,
-                         .checks = {{1, -30ns, 30ns}, {1, -2ns, 2ns}},
-                         .max_events = 10'000});
+  cosmic::Setup setup = workshop::bench(2400h);
+  setup.max_events = 10'000;
+  const cosmic::Run run(setup);
   EXPECT(run.counts().real == 9761 && run.counts().accidents == 239);
   EXPECT(run.elapsed() == 5'647'314'451'112'676);
 }
@@ -355,23 +327,21 @@ std::size_t results_budget(const cosmic::Run &run) {
 }
 
 TEST(a_slow_recorder_fits_in_its_budget) {
-  const cosmic::Panel panel = {.width = 1, .length = 1};
-  const cosmic::Setup setup = {.panels = {panel, panel}, .rule = {{0, 1}, 50ns}, .dead_time = 1s, .duration = 10min};
+  const cosmic::Setup setup = {.panels = {plain, plain}, .rule = {{0, 1}, 50ns}, .dead_time = 1s, .duration = 10min};
   EXPECT(fits_in(results_budget(cosmic::Run(setup)), setup));
 }
 
 // Each bench's results are mostly of another kind. The library's lists grow in jumps, so each is
 // tried at durations that span a doubling.
 TEST(every_kind_of_run_fits_in_its_budget) {
-  const cosmic::Panel quiet = {.width = 1, .length = 1};
   const cosmic::Panel blind = {.width = 1, .length = 1, .efficiency = 0};
   const cosmic::Panel noisy = {.width = 1, .length = 1, .noise_rate = 40'000};
   const cosmic::Setup benches[] = {
-      {.panels = {quiet, blind}, .rule = {{0, 1}, 50ns}, .flux = 100'000},  // misses
+      {.panels = {plain, blind}, .rule = {{0, 1}, 50ns}, .flux = 100'000},  // misses
       {.panels = {noisy}, .rule = {{0}, 50ns}, .flux = 0},  // accidents
-      {.panels = {quiet, quiet}, .rule = {{0}, 50ns}, .flux = 40'000},  // real events
-      {.panels = {quiet, noisy}, .rule = {{0, 1}, 100ms}},  // required firings
-      {.panels = {quiet, noisy}, .rule = {{0}, 13ms}},  // other firings
+      {.panels = {plain, plain}, .rule = {{0}, 50ns}, .flux = 40'000},  // real events
+      {.panels = {plain, noisy}, .rule = {{0, 1}, 100ms}},  // required firings
+      {.panels = {plain, noisy}, .rule = {{0}, 13ms}},  // other firings
   };
 
   for (cosmic::Setup setup : benches) {
@@ -384,13 +354,12 @@ TEST(every_kind_of_run_fits_in_its_budget) {
 
 // A check costs the most when it's its panel's only one, and the most for each event when there are few.
 TEST(checks_fit_in_their_budget) {
-  const cosmic::Panel quiet = {.width = 1, .length = 1};
   struct Bench {
     int panels, checks;
     cosmic::Time duration;
   };
   for (const Bench &bench : {Bench{1, 1, 100s}, {1, 100, 5s}, {50, 50, 5s}, {1, 5000, 30ms}, {500, 500, 30ms}}) {
-    cosmic::Setup setup = {.panels = std::vector(1 + bench.panels, quiet), .rule = {{0}, 0ns}};
+    cosmic::Setup setup = {.panels = std::vector(1 + bench.panels, plain), .rule = {{0}, 0ns}};
     for (int index = 1; index <= bench.panels; index++) setup.panels[index].cable_delay = 1ns;
     for (int index = 0; index < bench.checks; index++) setup.checks.push_back({1 + index % bench.panels, 0ns, 1ns});
     for (int tenths = 10; tenths <= 20; tenths += 2) {
@@ -401,17 +370,16 @@ TEST(checks_fit_in_their_budget) {
 }
 
 TEST(checks_keep_only_what_a_gate_can_need) {
-  const cosmic::Panel quiet = {.width = 1, .length = 1};
   const cosmic::Panel noisy = {.width = 1, .length = 1, .noise_rate = 10'000};
 
-  // A million firings go by, with a few events or none. Only the quiet panel's gate looks far back.
+  // A million firings go by, with a few events or none. Only the plain panel's gate looks far back.
   for (double flux : {0, 1}) {
-    EXPECT(fits_in(megabyte, {.panels = {quiet, noisy, quiet}, .rule = {{0}, 0ns}, .flux = flux, .duration = 100s,
+    EXPECT(fits_in(megabyte, {.panels = {plain, noisy, plain}, .rule = {{0}, 0ns}, .flux = flux, .duration = 100s,
                               .checks = {{1, -1ms, 1h}, {1, 0s, 1h}, {1, 1h, 1h}, {2, -1h, 1h}}}));
   }
 
   // Nearly all of 100,000 crossings are missed, and checks of ten panels keep nothing for those.
-  cosmic::Setup busy = {.panels = std::vector(11, quiet), .rule = {{0}, 0ns}, .dead_time = 1min, .duration = 10min};
+  cosmic::Setup busy = {.panels = std::vector(11, plain), .rule = {{0}, 0ns}, .dead_time = 1min, .duration = 10min};
   busy.panels[0].cable_delay = 1us;
   for (int panel = 1; panel <= 10; panel++) busy.checks.push_back({panel, -1us, 1us});
   EXPECT(fits_in(results_budget(cosmic::Run(busy)), busy));
@@ -419,10 +387,9 @@ TEST(checks_keep_only_what_a_gate_can_need) {
 
 // Each of these has to hold all of its checked panels' pulses, for which README.md allows 100 bytes each.
 TEST(pulses_that_checks_hold_fit_in_their_budget) {
-  const cosmic::Panel quiet = {.width = 1, .length = 1};
   const cosmic::Panel noisy = {.width = 1, .length = 1, .noise_rate = 100'000};
-  const cosmic::Setup early_gate = {.panels = {quiet, noisy}, .rule = {{0}, 0ns}, .checks = {{1, -1h, 0s}}};
-  cosmic::Setup late_trigger = {.panels = std::vector(21, quiet), .rule = {{0}, 0ns}, .dead_time = 1h, .flux = 5000};
+  const cosmic::Setup early_gate = {.panels = {plain, noisy}, .rule = {{0}, 0ns}, .checks = {{1, -1h, 0s}}};
+  cosmic::Setup late_trigger = {.panels = std::vector(21, plain), .rule = {{0}, 0ns}, .dead_time = 1h, .flux = 5000};
   late_trigger.panels[0].cable_delay = 1h;
   for (int panel = 1; panel <= 20; panel++) late_trigger.checks.push_back({panel, 0s, 0s});
 
