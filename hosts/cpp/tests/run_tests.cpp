@@ -2,7 +2,6 @@
 #include <algorithm>
 #include <array>
 #include <cstdlib>
-#include <cstring>
 #include <functional>
 #include <future>
 #include <map>
@@ -12,6 +11,7 @@
 
 #include "benches.hpp"
 #include "panel_check_bench.hpp"
+#include "same_report.hpp"
 #include "testing.hpp"
 
 namespace {
@@ -81,37 +81,12 @@ TEST(a_square_centimeter_sees_one_particle_a_minute) {
   EXPECT(is_about(steep, 108'000));
 }
 
-bool is_same_pulse(const cosmic_Pulse &a, const cosmic_Pulse &b) {
-  return a.time == b.time && a.panel == b.panel && a.origin.kind == b.origin.kind;
-}
-
-bool is_same_event(const cosmic_Event &a, const cosmic_Event &b) {
-  const auto pulses = [](const cosmic_PulseList &list) { return std::span(list.data, list.size); };
-  return a.time == b.time && a.truth.kind == b.truth.kind &&
-         std::ranges::equal(cosmic::firings(a), pulses(b.firings), is_same_pulse) &&
-         std::ranges::equal(cosmic::other_firings(a), pulses(b.other_firings), is_same_pulse);
-}
-
-bool is_same_crossing(const cosmic_Crossing &a, const cosmic_Crossing &b) {
-  return a.track.time == b.track.time && a.track.x == b.track.x && a.track.y == b.track.y &&
-         a.track.z == b.track.z && a.outcome.kind == b.outcome.kind;
-}
-
-bool is_same_singles(const cosmic_PanelCounts &a, const cosmic_PanelCounts &b) {
-  return a.pulses == b.pulses && a.firings == b.firings;
-}
-
 // Compares a run with what the library gives when it's called without cosmic.hpp.
-bool matches(const cosmic::Run &run, const cosmic_Setup &setup) {
+bool is_same_in_c(const cosmic::Run &run, const cosmic_Setup &setup) {
   cosmic_ReportOrProblem result = cosmic_run(&setup);
   EXPECT(result.kind == cosmic_ReportOrProblem_ok);
-  cosmic_Report &report = result.ok;
-  const bool is_same =
-      std::ranges::equal(run.events(), std::span(report.events.data, report.events.size), is_same_event) &&
-      std::ranges::equal(run.crossings(), std::span(report.crossings.data, report.crossings.size), is_same_crossing) &&
-      std::ranges::equal(run.panels(), std::span(report.panels.data, report.panels.size), is_same_singles) &&
-      run.counts().ignored_triggers == report.counts.ignored_triggers && run.elapsed() == report.elapsed;
-  cosmic_drop_Report(&report);
+  const bool is_same = is_same_report(view_of(run), view_of(result.ok));
+  cosmic_drop_Report(&result.ok);
   return is_same;
 }
 
@@ -135,13 +110,13 @@ TEST(every_setting_reaches_the_library) {
   std::int64_t required[] = {2, 0};
   cosmic_Setup setup = {{panels, 3, 0}, {{required, 2, 0}, 25'000}, 300'000, 4e6, 2'000'000'000, 0xfedc'ba98'7654'3211,
                         {}, {}};
-  EXPECT(matches(run, setup));
+  EXPECT(is_same_in_c(run, setup));
 
   // That only shows something if each setting matters to this run.
   const auto matters = [&](auto &...settings) {
     const auto halving_shows = [&](auto &setting) {
       const auto given = std::exchange(setting, setting / 2);
-      const bool shows = !matches(run, setup);
+      const bool shows = !is_same_in_c(run, setup);
       setting = given;
       return shows;
     };
@@ -520,27 +495,11 @@ TEST(grids_have_a_fair_budget) {
   }
 }
 
-bool is_same_check(const cosmic_CheckResult &a, const cosmic_CheckResult &b) {
-  const auto is_same_reading = [](const cosmic_PulseOrNone &a, const cosmic_PulseOrNone &b) {
-    return a.is_some == b.is_some && (!a.is_some || is_same_pulse(a.value, b.value));
-  };
-  return std::ranges::equal(cosmic::readings(a), cosmic::readings(b), is_same_reading) &&
-         std::ranges::equal(cosmic::verdicts(a), cosmic::verdicts(b));
-}
-
-bool is_same_run(const cosmic::Run &a, const cosmic::Run &b) {
-  const cosmic_Counts counts[] = {a.counts(), b.counts()};
-  return std::ranges::equal(a.events(), b.events(), is_same_event) &&
-         std::ranges::equal(a.crossings(), b.crossings(), is_same_crossing) &&
-         std::ranges::equal(a.panels(), b.panels(), is_same_singles) &&
-         std::ranges::equal(a.checks(), b.checks(), is_same_check) &&
-         std::memcmp(&counts[0], &counts[1], sizeof counts[0]) == 0 && a.elapsed() == b.elapsed();
-}
-
 bool is_the_same_within_its_budget(const cosmic::Setup &setup) {
   const cosmic::Run run(setup);
   try {
-    return is_same_run(run, cosmic::Run(setup, memory_budget(setup, run)));
+    const cosmic::Run limited(setup, memory_budget(setup, run));
+    return is_same_report(view_of(run), view_of(limited));
   } catch (const std::bad_alloc &) {
     return false;
   }
