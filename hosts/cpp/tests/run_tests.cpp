@@ -4,11 +4,11 @@
 #include <cstdlib>
 #include <functional>
 #include <future>
-#include <map>
 #include <random>
 #include <type_traits>
 #include <utility>
 
+#include "allowance.hpp"
 #include "benches.hpp"
 #include "panel_check_bench.hpp"
 #include "same_report.hpp"
@@ -241,8 +241,6 @@ TEST(a_bad_check_throws) {
   EXPECT(after_a_good_one({1, -1h, 1h}) == "accepted");
 }
 
-constexpr std::size_t megabyte = 1 << 20;
-
 bool fits_in(std::size_t bytes, const cosmic::Setup &setup) {
   try {
     cosmic::Run run(setup, bytes);
@@ -252,9 +250,9 @@ bool fits_in(std::size_t bytes, const cosmic::Setup &setup) {
   return true;
 }
 
-TEST(only_the_results_take_memory) {
-  EXPECT(!fits_in(megabyte, crowded_bench(0)));
+TEST(a_run_that_exceeds_its_memory_limit_throws) { EXPECT(!fits_in(megabyte, crowded_bench(0))); }
 
+TEST(pulses_that_have_gone_by_take_no_memory) {
   // Ten million pulses go by, and make a few hundred accidents.
   const cosmic::Panel noisy = {.width = 1, .length = 1, .noise_rate = 1000};
   EXPECT(fits_in(megabyte, {.panels = {noisy, noisy, noisy}, .rule = {{0, 1}, 50ns}, .flux = 0, .duration = 1h}));
@@ -293,22 +291,18 @@ TEST(ten_thousand_events_take_the_workshop_94_minutes) {
   EXPECT(run.elapsed() == 5'647'314'451'112'676);
 }
 
-// What README.md says to allow for a run's results. It's all that a few panels need if few pulses wait.
-std::size_t results_budget(const cosmic::Run &run) {
-  std::size_t firings = 0;
-  for (const cosmic_Event &event : run.events()) firings += event.firings.size + event.other_firings.size;
-  return megabyte + 200 * run.crossings().size() + 200 * run.events().size() + 70 * firings +
-         run.checks().size() * (4000 + 200 * run.events().size());
+bool fits_in_the_allowance_for_results(const cosmic::Setup &setup) {
+  return fits_in(allowance_for(setup, cosmic::Run(setup)).results, setup);
 }
 
-TEST(a_slow_recorder_fits_in_its_budget) {
+TEST(a_slow_recorder_fits_in_its_allowance) {
   const cosmic::Setup setup = {.panels = {plain, plain}, .rule = {{0, 1}, 50ns}, .dead_time = 1s, .duration = 10min};
-  EXPECT(fits_in(results_budget(cosmic::Run(setup)), setup));
+  EXPECT(fits_in_the_allowance_for_results(setup));
 }
 
 // Each bench's results are mostly of another kind. The library's lists grow in jumps, so each is
 // tried at durations that span a doubling.
-TEST(every_kind_of_run_fits_in_its_budget) {
+TEST(every_kind_of_run_fits_in_its_allowance) {
   const cosmic::Panel blind = {.width = 1, .length = 1, .efficiency = 0};
   const cosmic::Panel noisy = {.width = 1, .length = 1, .noise_rate = 40'000};
   const cosmic::Setup benches[] = {
@@ -322,13 +316,13 @@ TEST(every_kind_of_run_fits_in_its_budget) {
   for (cosmic::Setup setup : benches) {
     for (int tenths = 10; tenths <= 20; tenths++) {
       setup.duration = tenths * 100ms;
-      EXPECT(fits_in(results_budget(cosmic::Run(setup)), setup));
+      EXPECT(fits_in_the_allowance_for_results(setup));
     }
   }
 }
 
 // A check costs the most when it's its panel's only one, and the most for each event when there are few.
-TEST(checks_fit_in_their_budget) {
+TEST(checks_fit_in_their_allowance) {
   struct Bench {
     int panels, checks;
     cosmic::Time duration;
@@ -339,7 +333,7 @@ TEST(checks_fit_in_their_budget) {
     for (int index = 0; index < bench.checks; index++) setup.checks.push_back({1 + index % bench.panels, 0ns, 1ns});
     for (int tenths = 10; tenths <= 20; tenths += 2) {
       setup.duration = bench.duration * tenths / 10;
-      EXPECT(fits_in(results_budget(cosmic::Run(setup)), setup));
+      EXPECT(fits_in_the_allowance_for_results(setup));
     }
   }
 }
@@ -357,11 +351,12 @@ TEST(checks_keep_only_what_a_gate_can_need) {
   cosmic::Setup busy = {.panels = std::vector(11, plain), .rule = {{0}, 0ns}, .dead_time = 1min, .duration = 10min};
   busy.panels[0].cable_delay = 1us;
   for (int panel = 1; panel <= 10; panel++) busy.checks.push_back({panel, -1us, 1us});
-  EXPECT(fits_in(results_budget(cosmic::Run(busy)), busy));
+  EXPECT(fits_in_the_allowance_for_results(busy));
 }
 
-// Each of these has to hold all of its checked panels' pulses, for which README.md allows 100 bytes each.
-TEST(pulses_that_checks_hold_fit_in_their_budget) {
+// Each of these has to hold all of its checked panels' pulses. By chance they have up to 2% fewer than
+// the average that's allowed for, so they're given that much less.
+TEST(pulses_that_checks_hold_fit_in_their_allowance) {
   const cosmic::Panel noisy = {.width = 1, .length = 1, .noise_rate = 100'000};
   const cosmic::Setup early_gate = {.panels = {plain, noisy}, .rule = {{0}, 0ns}, .checks = {{1, -1h, 0s}}};
   cosmic::Setup late_trigger = {.panels = std::vector(21, plain), .rule = {{0}, 0ns}, .dead_time = 1h, .flux = 5000};
@@ -371,96 +366,30 @@ TEST(pulses_that_checks_hold_fit_in_their_budget) {
   for (cosmic::Setup setup : {early_gate, late_trigger}) {
     for (int tenths = 10; tenths <= 20; tenths++) {
       setup.duration = tenths * 100ms;
-      const cosmic::Run run(setup);
-      std::size_t held = 0;
-      for (const cosmic::Check &check : setup.checks) held += run.panels()[check.panel].pulses;
-      EXPECT(fits_in(results_budget(run) + 100 * held, setup));
+      const Allowance allowance = allowance_for(setup, cosmic::Run(setup));
+      EXPECT(fits_in(allowance.results + 0.98 * allowance.waiting_for_checks, setup));
     }
   }
-}
-
-// README.md's lag.
-cosmic::Time lag_of(const cosmic::Setup &setup) {
-  const auto extent = [&](auto center, auto size) {
-    double low = HUGE_VAL, high = -HUGE_VAL;
-    for (const cosmic::Panel &panel : setup.panels) {
-      low = std::min(low, panel.*center - std::invoke(size, panel) / 2);
-      high = std::max(high, panel.*center + std::invoke(size, panel) / 2);
-    }
-    return high - low;
-  };
-  const double diagonal = std::hypot(extent(&cosmic::Panel::x, &cosmic::Panel::width),
-                                     extent(&cosmic::Panel::y, &cosmic::Panel::length),
-                                     extent(&cosmic::Panel::z, [](auto &) { return 0.0; }));
-  return 6 * std::ranges::max(setup.panels, {}, &cosmic::Panel::jitter).jitter + diagonal * 3.4ns;
-}
-
-// What README.md says to allow for the pulses that are waiting, and the crossings that a limit takes back.
-double waiting_budget(const cosmic::Setup &setup) {
-  const auto count = [&](double rate, cosmic::Time wait) {
-    return rate * (std::min(wait + cosmic::Time(1), setup.duration) / 1s);
-  };
-  const cosmic::Time lag = lag_of(setup);
-  cosmic::Time required_cable{};
-  double required_area = HUGE_VAL;
-  for (std::int64_t index : setup.rule.required) {
-    required_cable = std::max(required_cable, setup.panels[index].cable_delay);
-    required_area = std::min(required_area, setup.panels[index].width * setup.panels[index].length);
-  }
-
-  std::map<std::int64_t, cosmic::Time> leads;
-  for (const cosmic::Check &check : setup.checks) leads[check.panel] = std::max(leads[check.panel], -check.opens);
-
-  double bytes = setup.max_events ? 200 * count(setup.flux * required_area, lag) : 0;
-  for (std::int64_t index = 0; const cosmic::Panel &panel : setup.panels) {
-    const double particles = setup.flux * panel.width * panel.length * panel.efficiency;
-    const double afterpulses = panel.afterpulse_chance * (particles + panel.noise_rate);
-    const double all = particles + panel.noise_rate + afterpulses;
-    bytes += 100 * count(panel.noise_rate, panel.cable_delay);
-    bytes += 100 * count(particles, panel.cable_delay + lag);
-    bytes += 100 * count(afterpulses, panel.afterpulse_delay);
-    bytes += 200 * count(all, setup.rule.window);
-    if (leads.contains(index)) {
-      bytes += 100 * count(all, leads[index]);
-      bytes += 100 * count(particles, required_cable + 2 * lag);
-    }
-    index++;
-  }
-  return bytes;
-}
-
-// What README.md says to allow for the panels. On the benches here, no particle crosses more of them than
-// one that comes straight down beside the origin.
-std::size_t panels_budget(const cosmic::Setup &setup) {
-  const std::size_t layers = std::ranges::count_if(setup.panels, [](const cosmic::Panel &panel) {
-    return std::abs(panel.x - 1e-6) <= panel.width / 2 && std::abs(panel.y - 1e-6) <= panel.length / 2;
-  });
-  return 300 * setup.panels.size() + 20'000 * layers;
-}
-
-// All that README.md says to allow.
-std::size_t memory_budget(const cosmic::Setup &setup, const cosmic::Run &run) {
-  return results_budget(run) + panels_budget(setup) + waiting_budget(setup);
 }
 
 // The allowance is enough, and is under five times what the run needs.
-bool has_a_fair_budget(const cosmic::Setup &setup, std::size_t crossings, std::size_t events) {
+bool has_a_fair_allowance(const cosmic::Setup &setup, std::size_t crossings, std::size_t events) {
   const cosmic::Run run(setup);
   EXPECT(run.crossings().size() == crossings && run.events().size() == events);
-  const std::size_t budget = memory_budget(setup, run);
-  return fits_in(budget, setup) && !fits_in(budget / 5, setup);
+  const std::size_t allowance = allowance_for(setup, run).total();
+  return fits_in(allowance, setup) && !fits_in(allowance / 5, setup);
 }
 
-TEST(runs_that_hold_many_pulses_have_a_fair_budget) {
+TEST(runs_that_hold_many_pulses_have_a_fair_allowance) {
   cosmic::Setup long_cable = {.panels = {plain, plain}, .rule = {{0, 1}, 30ns}, .duration = 5s};
   long_cable.panels[0].noise_rate = 100'000;
   cosmic::Setup slow_afterpulse = long_cable;
   long_cable.panels[0].cable_delay = 1s;
-  EXPECT(has_a_fair_budget(long_cable, 817, 1));
+  EXPECT(has_a_fair_allowance(long_cable, 817, 1));
 
   slow_afterpulse.panels[0].afterpulse_chance = 0.5;
   slow_afterpulse.panels[0].afterpulse_delay = 1s;
-  EXPECT(has_a_fair_budget(slow_afterpulse, 817, 817));
+  EXPECT(has_a_fair_allowance(slow_afterpulse, 817, 817));
 
   for (int noisy : {2, 1}) {
     cosmic::Setup wide_window = stack();
@@ -468,12 +397,12 @@ TEST(runs_that_hold_many_pulses_have_a_fair_budget) {
     wide_window.flux = 0;
     wide_window.duration = 5s;
     wide_window.panels[noisy].noise_rate = 100'000;
-    EXPECT(has_a_fair_budget(wide_window, 0, 0));
+    EXPECT(has_a_fair_allowance(wide_window, 0, 0));
   }
 
   cosmic::Setup jittery_panel = stack();
   jittery_panel.panels[1] = {.x = 20, .width = 10, .length = 10, .jitter = 1s};
-  EXPECT(has_a_fair_budget(jittery_panel, 1781, 1781));
+  EXPECT(has_a_fair_allowance(jittery_panel, 1781, 1781));
 }
 
 // Two required panels, and n by n more that tile the same square meter.
@@ -486,19 +415,17 @@ cosmic::Setup grid(int n) {
   return setup;
 }
 
-TEST(grids_have_a_fair_budget) {
+TEST(grids_have_a_fair_allowance) {
   for (int n : {80, 100}) {
-    const cosmic::Run run(grid(n));
-    std::size_t firings = 0;
-    for (const cosmic_Event &event : run.events()) firings += event.firings.size + event.other_firings.size;
-    EXPECT(firings == 510 && has_a_fair_budget(grid(n), 170, 170));
+    EXPECT(count_firings(cosmic::Run(grid(n))) == 510);
+    EXPECT(has_a_fair_allowance(grid(n), 170, 170));
   }
 }
 
-bool is_the_same_within_its_budget(const cosmic::Setup &setup) {
+bool is_the_same_within_its_allowance(const cosmic::Setup &setup) {
   const cosmic::Run run(setup);
   try {
-    const cosmic::Run limited(setup, memory_budget(setup, run));
+    const cosmic::Run limited(setup, allowance_for(setup, run).total());
     return is_same_report(view_of(run), view_of(limited));
   } catch (const std::bad_alloc &) {
     return false;
@@ -546,9 +473,9 @@ cosmic::Setup draw_bench(Dice &dice) {
   return setup;
 }
 
-TEST(any_bench_gives_the_same_results_within_its_budget) {
+TEST(any_bench_gives_the_same_results_within_its_allowance) {
   Dice dice;
-  for (int trial = 0; trial < 250; trial++) EXPECT(is_the_same_within_its_budget(draw_bench(dice)));
+  for (int trial = 0; trial < 250; trial++) EXPECT(is_the_same_within_its_allowance(draw_bench(dice)));
 }
 
 // Up to 20,000 panels, as layers that are cut into strips. A particle makes a pulse in every layer at
@@ -579,21 +506,21 @@ cosmic::Setup draw_large_bench(Dice &dice) {
   return setup;
 }
 
-TEST(any_large_bench_gives_the_same_results_within_its_budget) {
+TEST(any_large_bench_gives_the_same_results_within_its_allowance) {
   Dice dice;
-  for (int trial = 0; trial < 40; trial++) EXPECT(is_the_same_within_its_budget(draw_large_bench(dice)));
+  for (int trial = 0; trial < 40; trial++) EXPECT(is_the_same_within_its_allowance(draw_large_bench(dice)));
 }
 
 // On average hardly any pulses are waiting, but each particle makes 16,400 at once.
-TEST(a_deep_stack_fits_in_its_budget) {
+TEST(a_deep_stack_fits_in_its_allowance) {
   cosmic::Setup setup = {.panels = std::vector(8200, cosmic::Panel{.width = 1, .length = 1, .afterpulse_chance = 1}),
                          .rule = {{0}, 30ns}, .flux = 3, .duration = 1s};
   setup.panels[0].cable_delay = 100ns;
-  EXPECT(is_the_same_within_its_budget(setup));
+  EXPECT(is_the_same_within_its_allowance(setup));
 }
 
 // These lean on the parts of the allowance that drawn benches seldom need, at rates that span a doubling.
-TEST(every_kind_of_wait_fits_in_its_budget) {
+TEST(every_kind_of_wait_fits_in_its_allowance) {
   const cosmic::Panel late = {.width = 1, .length = 1, .cable_delay = 1h};
   for (double rate : {50'000, 60'000, 70'000, 85'000}) {
     const cosmic::Panel echoing = {.width = 1, .length = 1, .noise_rate = rate, .afterpulse_chance = 1};
@@ -611,7 +538,7 @@ TEST(every_kind_of_wait_fits_in_its_budget) {
       setup.rule.required = {0};
       setup.dead_time = 1h;
       setup.duration = 1s;
-      EXPECT(is_the_same_within_its_budget(setup));
+      EXPECT(is_the_same_within_its_allowance(setup));
     }
   }
 }
