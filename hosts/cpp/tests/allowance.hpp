@@ -1,4 +1,5 @@
-// README.md's allowance for memory. The figures are copied from its tables, so change both together.
+// README.md's allowance for memory, and ways to try a run within it. The figures are copied from its
+// tables, so change both together.
 #pragma once
 
 #include <algorithm>
@@ -6,6 +7,7 @@
 #include <map>
 
 #include "cosmic.hpp"
+#include "same_report.hpp"
 
 using namespace std::chrono_literals;
 
@@ -90,4 +92,27 @@ inline Allowance allowance_for(const cosmic::Setup &setup, const cosmic::Run &ru
     index++;
   }
   return bytes;
+}
+
+inline bool fits_in(std::size_t bytes, const cosmic::Setup &setup) {
+  try {
+    cosmic::Run run(setup, bytes);
+  } catch (const std::bad_alloc &) {
+    return false;
+  }
+  return true;
+}
+
+inline bool fits_in_the_allowance_for_results(const cosmic::Setup &setup) {
+  return fits_in(allowance_for(setup, cosmic::Run(setup)).results, setup);
+}
+
+inline bool is_the_same_within_its_allowance(const cosmic::Setup &setup) {
+  const cosmic::Run run(setup);
+  try {
+    const cosmic::Run limited(setup, allowance_for(setup, run).total());
+    return is_same_report(view_of(run), view_of(limited));
+  } catch (const std::bad_alloc &) {
+    return false;
+  }
 }
