@@ -33,10 +33,11 @@ TEST(events_follow_the_rule) {
   }
 }
 
-TEST(each_crossing_is_counted_once) {
-  const cosmic::Run run(crowded_bench(2));
+// Returns how many crossings were missed for each reason.
+std::array<std::int64_t, 6> expect_each_crossing_counted_once(const cosmic::Setup &setup) {
+  const cosmic::Run run(setup);
   std::int64_t recorded = 0;
-  std::array<std::int64_t, 5> missed{};
+  std::array<std::int64_t, 6> missed{};
   for (std::int64_t index = 0; const cosmic_Crossing &crossing : run.crossings()) {
     if (crossing.outcome.kind == cosmic_Outcome_recorded) {
       const cosmic_Truth truth = run.events()[crossing.outcome.recorded].truth;
@@ -49,13 +50,37 @@ TEST(each_crossing_is_counted_once) {
   }
 
   const cosmic_Counts &counts = run.counts();
-  EXPECT(std::ranges::min(missed) > 0);
   EXPECT(counts.real == recorded);
   EXPECT(counts.missed.no_pulse == missed[cosmic_Miss_no_pulse]);
   EXPECT(counts.missed.out_of_window == missed[cosmic_Miss_out_of_window]);
   EXPECT(counts.missed.piled_up == missed[cosmic_Miss_piled_up]);
   EXPECT(counts.missed.preempted == missed[cosmic_Miss_preempted]);
   EXPECT(counts.missed.recorder_busy == missed[cosmic_Miss_recorder_busy]);
+  EXPECT(counts.missed.recorder_full == missed[cosmic_Miss_recorder_full]);
+  return missed;
+}
+
+TEST(each_crossing_is_counted_once) {
+  cosmic::Setup setup = crowded_bench(2);
+  const auto missed = expect_each_crossing_counted_once(setup);
+  EXPECT(missed[cosmic_Miss_recorder_full] == 0 && std::ranges::count(missed, 0) == 1);
+
+  // The sixth reason takes a limit, and particles that are still in the cables when it's reached.
+  setup.max_events = 10'000;
+  for (cosmic::Panel &panel : setup.panels) panel.cable_delay = 1ms;
+  EXPECT(std::ranges::min(expect_each_crossing_counted_once(setup)) > 0);
+}
+
+TEST(particles_in_the_cables_find_the_recorder_full) {
+  cosmic::Setup setup = stack();
+  setup.panels[0].cable_delay = setup.panels[2].cable_delay = 1s;
+  setup.max_events = 1;
+  setup.checks = {{1, -1s, -1s}};
+  const cosmic::Run run(setup);
+  EXPECT(run.elapsed() == 1'006'523'871'105 && run.crossings().size() == 172);
+  EXPECT(run.counts().real == 1 && expect_each_crossing_counted_once(setup)[cosmic_Miss_recorder_full] == 171);
+  EXPECT(run.counts().missed.recorder_full == 171 && run.counts().surplus_triggers == 171);
+  EXPECT(std::ranges::equal(cosmic::verdicts(run.checks()[0]), std::array{cosmic_Verdict_seen}));
 }
 
 TEST(a_square_centimeter_sees_one_particle_a_minute) {

@@ -87,15 +87,19 @@ TEST(a_gate_is_rounded_to_the_nearest_picosecond) {
   EXPECT(std::ranges::equal(run.checks(), std::array{0, 1700, 1700, 0}, {}, [](auto &check) { return check.totals.seen; }));
 }
 
-std::string refusal(std::function<void(cosmic::Setup &)> change) {
-  cosmic::Setup setup = crowded_bench(0);
-  change(setup);
+std::string refusal_of(const cosmic::Setup &setup) {
   try {
     cosmic::Run run(setup);
   } catch (const std::invalid_argument &error) {
     return error.what();
   }
   return "accepted";
+}
+
+std::string refusal(std::function<void(cosmic::Setup &)> change) {
+  cosmic::Setup setup = crowded_bench(0);
+  change(setup);
+  return refusal_of(setup);
 }
 
 TEST(a_bad_setup_throws) {
@@ -130,6 +134,21 @@ TEST(a_bad_check_throws) {
     EXPECT(after_a_good_one({1, -1h, cosmic::Time(bad)}) == bad_closing);
   }
   EXPECT(after_a_good_one({1, -1h, 1h}) == "accepted");
+}
+
+TEST(a_delay_is_refused_before_it_is_rounded_and_a_gate_after) {
+  const cosmic::Time picosecond(1);
+  cosmic::Setup setup = stack();
+  setup.panels[1].cable_delay = -0.4 * picosecond;
+  EXPECT(refusal_of(setup) == "panel 1: cable_delay must be from 0 to an hour");
+
+  setup = stack();
+  setup.checks = {{1, 0.6 * picosecond, -0.4 * picosecond}};
+  EXPECT(refusal_of(setup) == "check 0: the gate closes before it opens");
+
+  setup.checks = {{1, 0.4 * picosecond, -0.4 * picosecond}};
+  const cosmic::Run run(setup);
+  EXPECT(run.checks()[0].totals.seen == 1700);
 }
 
 }  // namespace
