@@ -11,7 +11,7 @@ g++ -std=c++20 -O2 -Idist/c -Ihosts/cpp hosts/cpp/panel_check.cpp dist/c/libcosm
 dist/panel_check 1
 ```
 
-That caller predicts an hour's check of a new panel between two trusted ones. It prints the counts, plots the panels' timing across the whole window, and shows how a wider window trades lost particles for accidents. Then it checks the new panel in gates of ±30 ns and ±2 ns, and gives its true efficiency. Build a program of your own the same way.
+That caller predicts an hour's run with a new panel between two trusted ones. It prints the counts, plots the panels' timing across the whole window, and shows how a wider window trades lost particles for accidents. Then it checks the new panel in gates of ±30 ns and ±2 ns, and gives its true efficiency. Build a program of your own the same way.
 
 ## Call it
 ```cpp
@@ -209,9 +209,9 @@ The proofs start from the tracks that a run drew and the pulses that reached its
 - A run doesn't end while it still holds a pulse that's on its way.
 - Changing the window, the dead time, the pulse widths, the checks or `max_events` doesn't change how a seed's pulses are drawn, until a run reaches its limit.
 
-## What's checked in every run
-Some of the proofs rest on these checks. One that failed would stop the run with an exception.
-- A particle that makes a trigger hasn't been counted already, and none is left uncounted. So "counted exactly once" is partly checked and partly proved.
+## What's guarded in every run
+Some of the proofs rest on these guards, which are tests that the library makes as it runs. One that failed would stop the run with an exception.
+- A particle that makes a trigger hasn't been counted already, and none is left uncounted. So "counted exactly once" is partly guarded and partly proved.
 - A recorded particle is never among those that a limit leaves out. The pairing of events and crossings rests on this.
 - A recorded particle makes at most one pulse in a checked panel. The verdicts rest on this.
 - No flight time, wait for an afterpulse, or gap between random times is negative. The order of the pulses rests on this.

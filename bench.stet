@@ -52,7 +52,7 @@ pub spec fn Bench.is_up_to_date(self) -> Bool {
 }
 
 // The same, of the checker. It stands apart, since nothing above depends on it.
-pub spec fn Bench.is_checked(self) -> Bool {
+pub spec fn Bench.is_checker_up_to_date(self) -> Bool {
   @checker.has_seen(@setup, @pulses, times_of(@recorder.events), @ledger.outcomes)
 }
 
@@ -64,10 +64,10 @@ spec fn are_up_to_date(discriminators: [Discriminator], pulses: [Pulse], panels:
   }
 }
 
-// The setup has to have passed its check.
+// The setup has to be one that `validate` accepts.
 pub fn Bench.new(setup: Setup) -> Bench {
   claim result.is_up_to_date()
-  claim if makes_sense(setup) { result.is_checked() }
+  claim if makes_sense(setup) { result.is_checker_up_to_date() }
 
   Bench {
     discriminators: setup.panels.map(panel => Discriminator.new(panel.pulse_width)),
@@ -95,7 +95,7 @@ pub inline fn Bench.receive(edit self, arrival: Arrival) {
   claim @pulses == old @pulses + if arrival is :pulse(pulse) { [pulse] } else { [] }
   claim if (old self).is_up_to_date()
       and (arrival is not :pulse(pulse) or (old @pulses).all(each => each.time <= pulse.time)) {
-    @is_up_to_date() and if (old self).is_checked() { @is_checked() }
+    @is_up_to_date() and if (old self).is_checker_up_to_date() { @is_checker_up_to_date() }
   }
 
   match arrival {
@@ -115,13 +115,13 @@ inline fn Bench.receive_pulse(edit self, pulse: Pulse) {
   }
 
   claim if (old self).is_up_to_date()
-      and (old self).is_checked()
+      and (old self).is_checker_up_to_date()
       and (old @pulses).all(each => each.time <= pulse.time) {
-    @is_checked()
+    @is_checker_up_to_date()
   }
 
   spec was_ready = @is_up_to_date() and @pulses.all(each => each.time <= pulse.time)
-  spec was_checked = was_ready and @is_checked()
+  spec was_checker_ready = was_ready and @is_checker_up_to_date()
   spec times = times_of(@recorder.events)
   spec outcomes = @ledger.outcomes
   spec earlier = @pulses
@@ -155,7 +155,9 @@ inline fn Bench.receive_pulse(edit self, pulse: Pulse) {
     @receive_trigger(trigger, truth_of(trigger.firings, @coincidence.rule.required))
   }
 
-  prove if was_checked and @setup.rule.required.has(pulse.panel) { @is_checked() } by {
+  prove if was_checker_ready and @setup.rule.required.has(pulse.panel) {
+    @is_checker_up_to_date()
+  } by {
     checker.outcomes_can_come(@checker, @setup, earlier, times, outcomes, @ledger.outcomes)
     checker.required_pulse_can_come(
       @checker,
@@ -217,9 +219,9 @@ fn truth_of(firings: [Pulse], required: [Int]) -> Truth {
 pub fn Bench.forget_after(edit self, end: Picoseconds) {
   claim is_cut_at(@ledger.tracks, old @ledger.tracks, end)
   claim if (old self).is_up_to_date() { @is_up_to_date() }
-  claim if (old self).is_checked()
+  claim if (old self).is_checker_up_to_date()
       and @pulses.all(pulse => is_listed_by(pulse, old @ledger.tracks, end)) {
-    @is_checked()
+    @is_checker_up_to_date()
   }
 
   @ledger.forget_after(end)
@@ -244,7 +246,7 @@ pub fn Bench.finish(take self) -> Report {
   claim identical(result.crossings.map(crossing => crossing.track), old @ledger.tracks)
 
   claim result.checks.all(each => has_totals(each))
-  claim if (old self).is_checked() {
+  claim if (old self).is_checker_up_to_date() {
     expected.are_results_of(
       result.checks,
       old @setup.checks,

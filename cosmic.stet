@@ -118,7 +118,7 @@ export fn run(setup: Setup) -> Report fails Problem {
   // Each check's totals match its verdicts and readings.
   claim if succeeds { result.checks.all(each => has_totals(each)) }
 
-  setup.check()
+  setup.validate()
 
   var bench = Bench.new(setup)
   var source = Source.new(setup), is_stopped = false
@@ -145,7 +145,7 @@ export fn run(setup: Setup) -> Report fails Problem {
     invariant bench.duration == setup.duration
     invariant identical(bench.setup, setup) and bench.pulses == delivered_pulses()
     invariant every pulse in bench.pulses { source.is_past(pulse.time) }
-    invariant is_in_order(bench.pulses) and bench.is_up_to_date() and bench.is_checked()
+    invariant is_in_order(bench.pulses) and bench.is_up_to_date() and bench.is_checker_up_to_date()
 
     bench.receive(arrival)
     if bench.recorder.filled_at() is some(time) and not is_stopped {

@@ -1,4 +1,4 @@
-// Whole runs, checked against formulas that don't come from the library.
+// Whole runs, compared with formulas that don't come from the library.
 
 import math { pi }
 import ./report { MissCounts, PanelCounts }

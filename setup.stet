@@ -1,12 +1,12 @@
-// What the caller says about a bench, and the checks on it.
+// What the caller says about a bench, and why a setup may be refused.
 //
 // Lengths are in meters, with z pointing up, and times are in picoseconds. The fields have no
 // ranged types, since a C++ caller that broke one would be stopped without being told which field
-// was wrong. `Setup.check` tests them instead, and the other modules rely on it.
+// was wrong. `Setup.validate` tests them instead, and the other modules rely on it.
 
 pub type Picoseconds = Int
 
-// A time that's worked out from floats is checked against this, so that no effect can come before
+// A time that's worked out from floats is guarded by this type, so that no effect can come before
 // its cause.
 pub type Delay = Picoseconds where it >= 0
 
@@ -160,7 +160,7 @@ export fn Problem.message(self) -> Text {
   }
 }
 
-// The limits that README.md and NOTES.md give. It shares no constant or helper with the check.
+// The limits that README.md and NOTES.md give. It shares no constant or helper with `validate`.
 pub spec fn makes_sense(setup: Setup) -> Bool {
   Rule { required, window } = setup.rule
   setup.panels.all(panel => panel_makes_sense(panel))
@@ -201,7 +201,7 @@ spec fn is_within_hours(time: Picoseconds, hours: Int) -> Bool {
 }
 
 // Fails with the first thing that's wrong.
-pub fn Setup.check(self) fails Problem {
+pub fn Setup.validate(self) fails Problem {
   claim succeeds == makes_sense(self)
 
   for index, panel in @panels {

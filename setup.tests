@@ -9,12 +9,12 @@ fn requiring(required: List<Int>) -> Setup {
 }
 
 fn refusal(setup: Setup) -> Text {
-  setup.check() catch problem { return problem.message() }
+  setup.validate() catch problem { return problem.message() }
   "accepted"
 }
 
 fn is_refused_for(panel: Panel, setting: Setting) -> Bool {
-  with_panel(panel).check() catch problem {
+  with_panel(panel).validate() catch problem {
     return problem == :bad_panel(PanelSetting { panel: 1, setting })
   }
 
@@ -22,8 +22,8 @@ fn is_refused_for(panel: Panel, setting: Setting) -> Bool {
 }
 
 test "a rule names some of the panels, once each" {
-  expect requiring([1]).check() succeeds
-  expect requiring([1, 0]).check() succeeds
+  expect requiring([1]).validate() succeeds
+  expect requiring([1, 0]).validate() succeeds
   expect refusal(requiring([])) == "the rule must require at least one panel"
   expect refusal(requiring([0, 2])) == "the rule requires panel 2, which doesn't exist"
   expect refusal(requiring([-1])) == "the rule requires panel -1, which doesn't exist"
@@ -40,7 +40,7 @@ test "a panel's floats have to be in range" {
   expect is_refused_for(Panel { ..square, efficiency: bad }, :efficiency)
   expect is_refused_for(Panel { ..square, noise_rate: bad }, :noise_rate)
   expect is_refused_for(Panel { ..square, afterpulse_chance: bad }, :afterpulse_chance)
-  expect Setup { ..with_panel(square), flux: bad }.check() fails :bad_setting(:flux)
+  expect Setup { ..with_panel(square), flux: bad }.validate() fails :bad_setting(:flux)
 }
 
 test "a delay is from 0 to an hour" {
@@ -51,9 +51,9 @@ test "a delay is from 0 to an hour" {
   expect is_refused_for(Panel { ..square, afterpulse_delay: bad }, :afterpulse_delay)
 
   good = with_panel(Panel { ..square, cable_delay: hour })
-  expect good.check() succeeds
-  expect Setup { ..good, dead_time: bad }.check() fails :bad_setting(:dead_time)
-  expect Setup { ..good, rule: Rule { required: [0], window: bad } }.check() fails :bad_setting(
+  expect good.validate() succeeds
+  expect Setup { ..good, dead_time: bad }.validate() fails :bad_setting(:dead_time)
+  expect Setup { ..good, rule: Rule { required: [0], window: bad } }.validate() fails :bad_setting(
     :window
   )
 }

@@ -356,5 +356,5 @@ fn Source.deliver_pulse(edit self) -> Pulse {
 }
 
 fn rounded(delay: F64) -> Picoseconds {
-  delay.round().to_int() else panic("a checked setup's delays fit in an Int")
+  delay.round().to_int() else panic("a valid setup's delays fit in an Int")
 }

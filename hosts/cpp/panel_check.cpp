@@ -1,4 +1,4 @@
-// Predicts the check of a new panel, which lies between two trusted ones that make the trigger.
+// Predicts the counts and checks of a new panel, which lies between two trusted ones that make the trigger.
 //
 //     panel_check [HOURS]
 #include <algorithm>
