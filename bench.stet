@@ -4,9 +4,8 @@ import ./checker { Checker, follows, has_totals, keeps_outcomes }
 import ./coincidence { Coincidence, Trigger, meets_rule, needs_last }
 import ./discriminator { Discriminator }
 import ./expected { Due, after_offer, is_busy, triggers_in }
-import ./gates { times_of }
 import ./ledger { Ledger }
-import ./recorder { Recorder, Truth }
+import ./recorder { Recorder, Truth, event_times }
 import ./report {
   Counts, PanelCounts, Report, adds_up, agree, gives_credit, is_truthful, outcomes_of, tallies,
 }
@@ -53,7 +52,7 @@ pub spec fn Bench.is_up_to_date(self) -> Bool {
 
 // The same, of the checker. It stands apart, since nothing above depends on it.
 pub spec fn Bench.is_checker_up_to_date(self) -> Bool {
-  @checker.has_seen(@setup, @pulses, times_of(@recorder.events), @ledger.outcomes)
+  @checker.has_seen(@setup, @pulses, event_times(@recorder.events), @ledger.outcomes)
 }
 
 spec fn are_up_to_date(discriminators: [Discriminator], pulses: [Pulse], panels: [Panel]) -> Bool {
@@ -107,7 +106,7 @@ pub inline fn Bench.receive(edit self, arrival: Arrival) {
 inline fn Bench.receive_pulse(edit self, pulse: Pulse) {
   claim @pulses == old @pulses + [pulse]
   claim if (old @recorder).is_full() {
-    times_of(@recorder.events) == times_of(old @recorder.events)
+    event_times(@recorder.events) == event_times(old @recorder.events)
   }
 
   claim if (old self).is_up_to_date() and (old @pulses).all(each => each.time <= pulse.time) {
@@ -122,7 +121,7 @@ inline fn Bench.receive_pulse(edit self, pulse: Pulse) {
 
   spec was_ready = @is_up_to_date() and @pulses.all(each => each.time <= pulse.time)
   spec was_checker_ready = was_ready and @is_checker_up_to_date()
-  spec times = times_of(@recorder.events)
+  spec times = event_times(@recorder.events)
   spec outcomes = @ledger.outcomes
   spec earlier = @pulses
   spec firings = expected.required_firings(@pulses, @setup)
@@ -147,7 +146,7 @@ inline fn Bench.receive_pulse(edit self, pulse: Pulse) {
 
   if not @coincidence.rule.required.has(pulse.panel) {
     if fires { @recorder.read_out(pulse) }
-    prove times_of(@recorder.events) == times
+    prove event_times(@recorder.events) == times
     @checker.add(pulse, fires, @recorder.events, @ledger.outcomes, @setup, proof_only(earlier))
   } else if not fires {
     @ledger.lose_pulse(pulse.origin, :piled_up)
@@ -166,7 +165,7 @@ inline fn Bench.receive_pulse(edit self, pulse: Pulse) {
       pulse,
       fires,
       times,
-      times_of(@recorder.events),
+      event_times(@recorder.events),
       @ledger.outcomes,
     )
   }
@@ -190,8 +189,8 @@ fn Bench.receive_trigger(edit self, trigger: Trigger, truth: Truth) {
   claim @recorder.ignored_triggers
     == old @recorder.ignored_triggers + if is_busy(kept, due, @recorder.dead_time) { 1 } else { 0 }
 
-  claim times_of(@recorder.events) == times_of(old @recorder.events)
-    or times_of(@recorder.events) == times_of(old @recorder.events) + [trigger.time]
+  claim event_times(@recorder.events) == event_times(old @recorder.events)
+    or event_times(@recorder.events) == event_times(old @recorder.events) + [trigger.time]
   claim if (old @recorder).is_full() { @recorder.events == old @recorder.events }
   claim keeps_outcomes(old @ledger.outcomes, @ledger.outcomes)
 

@@ -3,10 +3,11 @@
 part proofs/checker
 
 import ./expected { are_results_of, firings_of, is_result_of, reading_for, verdict_for }
-import ./gates { Gates, are_rising, first_in_gate, times_of }
-import ./report { agree }
+import ./gates { Gates, first_in_gate }
 import ./ledger { Ledger, Outcome }
-import ./recorder { Event }
+import ./order { is_in_order }
+import ./recorder { Event, event_times }
+import ./report { agree }
 import ./setup { Check, Panel, Setup, makes_sense }
 import ./sky { Track }
 import ./source { Pulse }
@@ -112,9 +113,9 @@ pub fn Checker.add(
   setup: ProofOnly<Setup>,
   earlier: ProofOnly<List<Pulse>>,
 ) {
-  claim if (old self).has_seen(setup, earlier, times_of(events), outcomes)
+  claim if (old self).has_seen(setup, earlier, event_times(events), outcomes)
       and follows(pulse, fires, earlier, setup.panels) {
-    @has_seen(setup, earlier + [pulse], times_of(events), outcomes)
+    @has_seen(setup, earlier + [pulse], event_times(events), outcomes)
   }
 
   if edit @watches[pulse.panel] is some(watch) { watch.add(pulse, fires, events, outcomes) }
@@ -123,13 +124,13 @@ pub fn Checker.add(
 fn Watch.add(edit self, pulse: Pulse, fires: Bool, events: [Event], outcomes: [Outcome?]) {
   claim identical(@panel, old @panel) and @gates.checks() == (old @gates).checks()
   claim every pulses: [Pulse], firings: [Pulse] {
-    if (old self).has_seen(pulse.panel, pulses, firings, times_of(events), outcomes)
+    if (old self).has_seen(pulse.panel, pulses, firings, event_times(events), outcomes)
         and firings.all(each => each.time <= pulse.time) {
       @has_seen(
         pulse.panel,
         pulses + [pulse],
         firings + if fires { [pulse] } else { [] },
-        times_of(events),
+        event_times(events),
         outcomes,
       )
     }
@@ -149,7 +150,7 @@ pub fn Checker.finish(
   setup: ProofOnly<Setup>,
   pulses: ProofOnly<List<Pulse>>,
 ) -> List<CheckResult> {
-  spec is_ready = (old self).has_seen(setup, pulses, times_of(events), ledger.outcomes)
+  spec is_ready = (old self).has_seen(setup, pulses, event_times(events), ledger.outcomes)
     and is_closed(events, ledger.outcomes)
 
   claim result.all(each => has_totals(each))
@@ -228,7 +229,7 @@ fn Watch.finish(
   spec watch = old self
   spec firings = firings_of(pulses, setup.panels)
   spec is_ready = watch.is_for(panel, setup)
-    and watch.has_seen(panel, pulses, firings, times_of(events), ledger.outcomes)
+    and watch.has_seen(panel, pulses, firings, event_times(events), ledger.outcomes)
     and is_closed(events, ledger.outcomes)
 
   claim result.all(each => has_totals(each))

@@ -1,7 +1,8 @@
 // Watches the required panels, and triggers when they have all fired within the window.
 
+import ./order { is_in_order }
 import ./setup { Picoseconds, Rule }
-import ./source { Pulse }
+import ./source { Pulse, pulse_times }
 
 pub data Trigger {
   // When the last required panel fired.
@@ -27,7 +28,7 @@ pub type Coincidence {
   // How many of those each panel has, so that a firing costs no more when many are waiting.
   counts: List<Int>,
 }
-  claim is_in_order(@waiting.items())
+  claim is_in_order(pulse_times(@waiting.items()))
   claim every panel, count in @counts {
     count == @waiting.items().count(firing => firing.panel == panel)
   }
@@ -43,12 +44,6 @@ pub spec fn is_incomplete(firings: [Pulse], required: [Int]) -> Bool {
 // The last firing was needed, so the trigger came as early as it could.
 pub spec fn needs_last(firings: [Pulse], required: [Int]) -> Bool {
   firings.is_empty() or is_incomplete(firings[..firings.size - 1], required)
-}
-
-pub spec fn is_in_order(firings: [Pulse]) -> Bool {
-  every i in 0..firings.size {
-    every j in i..firings.size { firings[i].time <= firings[j].time }
-  }
 }
 
 // The new firing, after those of the others that are in its window.

@@ -2,16 +2,19 @@
 
 import ./bench { Bench }
 import ./checker { has_totals }
-import ./coincidence { is_in_order, meets_rule }
+import ./coincidence { meets_rule }
 import ./expected {
   are_results_of, has_singles, limit_reached_at, misses_nothing, records_all, required_firings,
   triggers_of,
 }
+import ./order { is_in_order }
 import ./recorder { are_apart }
 import ./report { Counts, Report, adds_up, agree, gives_credit, is_truthful, outcomes_of, tallies }
 import ./setup { Setup, Problem, makes_sense }
 import ./sky { Track }
-import ./source { Source, crosses_all, delivered_pulses, drawn_crossings, is_cut_at, is_listed_by }
+import ./source {
+  Source, crosses_all, delivered_pulses, drawn_crossings, is_cut_at, is_listed_by, pulse_times,
+}
 
 // Runs the bench for the setup's duration or until it has `max_events` events, and then until the
 // last pulse has arrived.
@@ -80,7 +83,7 @@ export fn run(setup: Setup) -> Report fails Problem {
   // The tracks and pulses above come from one source, which has this setup and is read to its end.
   claim if succeeds { Source.new.calls.size == 1 and Source.new(setup) called }
   claim if succeeds {
-    last Source.next returned none and is_in_order(delivered_pulses())
+    last Source.next returned none and is_in_order(pulse_times(delivered_pulses()))
   }
 
   // A real event and its particle name each other, so neither is counted twice.
@@ -145,7 +148,9 @@ export fn run(setup: Setup) -> Report fails Problem {
     invariant bench.duration == setup.duration
     invariant identical(bench.setup, setup) and bench.pulses == delivered_pulses()
     invariant every pulse in bench.pulses { source.is_past(pulse.time) }
-    invariant is_in_order(bench.pulses) and bench.is_up_to_date() and bench.is_checker_up_to_date()
+    invariant is_in_order(pulse_times(bench.pulses))
+      and bench.is_up_to_date()
+      and bench.is_checker_up_to_date()
 
     bench.receive(arrival)
     if bench.recorder.filled_at() is some(time) and not is_stopped {

@@ -4,12 +4,13 @@
 part proofs/expected
 
 import ./checker { CheckResult, Verdict }
-import ./coincidence { is_in_order, joined, meets_rule }
+import ./coincidence { joined, meets_rule }
+import ./order { is_in_order }
 import ./recorder { Event }
 import ./report { PanelCounts }
 import ./setup { Check, Panel, Rule, Setup }
 import ./sky { Track }
-import ./source { Pulse }
+import ./source { Pulse, pulse_times }
 
 // A trigger that's due, with the firings that it uses.
 pub spec data Due { time: Int, firings: List<Pulse> }

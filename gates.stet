@@ -3,20 +3,12 @@
 // A gate may open before its event. So, as on a real bench, the firings go through a delay line,
 // and by the time that one comes out, every event whose gate it could be in has been recorded.
 
-import ./coincidence { is_in_order }
-import ./recorder { Event }
+import ./order { is_in_order }
+import ./recorder { Event, event_times }
 import ./setup { Check, Picoseconds }
-import ./source { Pulse }
+import ./source { Pulse, pulse_times }
 
 const never_opens = Int.max_value()
-
-pub spec fn times_of(events: [Event]) -> [Int] { events.map(event => event.time) }
-
-pub spec fn are_rising(times: [Int]) -> Bool {
-  every i in 0..times.size {
-    every j in i..times.size { times[i] <= times[j] }
-  }
-}
 
 // The first of a panel's firings that's in the gate of an event at this time.
 pub spec fn first_in_gate(firings: [Pulse], check: Check, time: Int) -> Pulse? {
@@ -50,10 +42,10 @@ fn Series.read(edit self, firing: Pulse, events: [Event]) -> Picoseconds {
   claim @check == old @check
   claim @readings.size >= events.size or result == events[@readings.size].time + @check.opens
   claim every earlier: [Pulse] {
-    if (old self).has_read(earlier, times_of(events))
-        and are_rising(times_of(events))
+    if (old self).has_read(earlier, event_times(events))
+        and is_in_order(event_times(events))
         and earlier.all(each => each.time <= firing.time) {
-      @has_read(earlier + [firing], times_of(events))
+      @has_read(earlier + [firing], event_times(events))
     }
   }
 
@@ -97,8 +89,8 @@ pub spec fn Gates.firings(self) -> [Pulse] { @passed + @delay_line.items() }
 
 // It's in the state that its firings and events at these times should have left it in.
 pub spec fn Gates.has_seen(self, times: [Int]) -> Bool {
-  is_in_order(@firings())
-    and are_rising(times)
+  is_in_order(pulse_times(@firings()))
+    and is_in_order(times)
     and @known_events <= times.size
     and every series in @series {
       series.has_read(@passed, times)
@@ -114,7 +106,7 @@ pub spec fn Gates.is_ready(self) -> Bool {
 }
 
 pub proof fn event_can_come(gates: Gates, times: [Int], time: Int) {
-  require gates.has_seen(times) and gates.is_ready() and are_rising(times + [time])
+  require gates.has_seen(times) and gates.is_ready() and is_in_order(times + [time])
   require gates.firings().all(firing => firing.time <= time)
 
   claim gates.has_seen(times + [time])
@@ -130,12 +122,12 @@ pub fn Gates.new(checks: [Check]) -> Gates {
 
 // Takes the panel's next firing, and the events so far.
 pub fn Gates.add(edit self, firing: Pulse, events: [Event]) {
-  spec was_ready = (old self).has_seen(times_of(events))
+  spec was_ready = (old self).has_seen(event_times(events))
     and (old self).is_ready()
     and (old self).firings().all(each => each.time <= firing.time)
 
   claim @checks() == (old self).checks() and @firings() == (old self).firings() + [firing]
-  claim if was_ready { @has_seen(times_of(events)) and @is_ready() }
+  claim if was_ready { @has_seen(event_times(events)) and @is_ready() }
 
   @delay_line.push_back(firing)
 
@@ -148,7 +140,7 @@ pub fn Gates.add(edit self, firing: Pulse, events: [Event]) {
 fn Gates.read_oldest(edit self, events: [Event]) {
   claim @checks() == (old self).checks() and @firings() == (old self).firings()
   claim @lead == old @lead and @passed == old @passed + [old @delay_line[0]]
-  claim if (old self).has_seen(times_of(events)) { @has_seen(times_of(events)) }
+  claim if (old self).has_seen(event_times(events)) { @has_seen(event_times(events)) }
 
   firing = @delay_line.pop_front() else panic("a firing is waiting")
   @passed = proof_only(@passed + [firing])
@@ -169,7 +161,7 @@ fn Gates.read_oldest(edit self, events: [Event]) {
 // Call this once every pulse has arrived. Returns each check, with its reading for each event.
 pub fn Gates.finish(take self, events: [Event]) -> List<Series> {
   claim result.map(series => series.check) == (old self).checks()
-  claim if (old self).has_seen(times_of(events)) {
+  claim if (old self).has_seen(event_times(events)) {
     every series in result {
       series.readings
         == events.map(event => first_in_gate((old self).firings(), series.check, event.time))

@@ -20,6 +20,8 @@ pub data Event {
   other_firings: List<Pulse>,
 }
 
+pub spec fn event_times(events: [Event]) -> [Int] { events.map(event => event.time) }
+
 pub type Recorder {
   pub readonly dead_time: Picoseconds,
   window: Picoseconds,

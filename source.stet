@@ -16,6 +16,8 @@ pub data Pulse {
   origin: Origin,
 }
 
+pub spec fn pulse_times(pulses: [Pulse]) -> [Int] { pulses.map(pulse => pulse.time) }
+
 // A particle that crosses all of the required panels.
 pub data Particle {
   track: Track,

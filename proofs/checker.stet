@@ -154,7 +154,7 @@ pub proof fn required_pulse_can_come(
 ) {
   require checker.has_seen(setup, earlier, before, outcomes)
   require follows(pulse, fires, earlier, setup.panels) and setup.rule.required.has(pulse.panel)
-  require (after == before or after == before + [pulse.time]) and are_rising(after)
+  require (after == before or after == before + [pulse.time]) and is_in_order(after)
 
   claim checker.has_seen(setup, earlier + [pulse], after, outcomes)
 

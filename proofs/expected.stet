@@ -6,7 +6,7 @@ pub proof fn nothing_is_missed(events: [Event], pulses: [Pulse], setup: Setup) {
   spec firings = required_firings(pulses, setup)
   spec triggers = triggers_of(firings, setup.rule)
 
-  require is_in_order(pulses) and setup.rule.window >= 0 and setup.dead_time >= 0
+  require is_in_order(pulse_times(pulses)) and setup.rule.window >= 0 and setup.dead_time >= 0
   require triggers_in(events) == recorded_within_limit(triggers, setup)
 
   claim misses_nothing(events, firings, setup)
@@ -14,6 +14,12 @@ pub proof fn nothing_is_missed(events: [Event], pulses: [Pulse], setup: Setup) {
   firings_are_in_order(pulses, setup)
   triggers_are_in_order(firings, setup.rule)
   triggers_are_covered(triggers, setup.dead_time)
+  spec unlimited = recorded(triggers, setup.dead_time)
+  prove every index, event in events { event.time == unlimited[index].time }
+  prove every event in events {
+    every index in events.size..unlimited.size { event.time <= unlimited[index].time }
+  }
+
   prove every index, firing in firings {
     if meets_rule(firings[..index + 1], firing.time, setup.rule)
         and not is_over(events, firing.time, setup) {
@@ -27,9 +33,9 @@ pub proof fn nothing_is_missed(events: [Event], pulses: [Pulse], setup: Setup) {
 }
 
 proof fn firings_are_in_order(pulses: [Pulse], setup: Setup) {
-  require is_in_order(pulses)
+  require is_in_order(pulse_times(pulses))
 
-  claim is_in_order(required_firings(pulses, setup))
+  claim is_in_order(pulse_times(required_firings(pulses, setup)))
   claim every firing in required_firings(pulses, setup) {
     firing.time <= pulses[pulses.size - 1].time
   }
@@ -40,16 +46,12 @@ proof fn firings_are_in_order(pulses: [Pulse], setup: Setup) {
   }
 }
 
-spec fn are_in_order(triggers: [Due]) -> Bool {
-  every i in 0..triggers.size {
-    every j in i..triggers.size { triggers[i].time <= triggers[j].time }
-  }
-}
+spec fn trigger_times(triggers: [Due]) -> [Int] { triggers.map(trigger => trigger.time) }
 
 proof fn triggers_are_in_order(firings: [Pulse], rule: Rule) {
-  require is_in_order(firings)
+  require is_in_order(pulse_times(firings))
 
-  claim are_in_order(triggers_of(firings, rule))
+  claim is_in_order(trigger_times(triggers_of(firings, rule)))
   claim every trigger in triggers_of(firings, rule) {
     trigger.time <= firings[firings.size - 1].time
   }
@@ -59,12 +61,13 @@ proof fn triggers_are_in_order(firings: [Pulse], rule: Rule) {
 
 // A trigger is recorded, or else one was within the dead time before it.
 proof fn triggers_are_covered(triggers: [Due], dead_time: Int) {
-  require are_in_order(triggers) and dead_time >= 0
+  require is_in_order(trigger_times(triggers)) and dead_time >= 0
 
   claim every event in recorded(triggers, dead_time) {
     event.time <= triggers[triggers.size - 1].time
   }
 
+  claim is_in_order(trigger_times(recorded(triggers, dead_time)))
   claim every trigger in triggers {
     any event in recorded(triggers, dead_time) {
       trigger.time - dead_time <= event.time <= trigger.time
@@ -78,7 +81,7 @@ proof fn triggers_are_covered(triggers: [Due], dead_time: Int) {
 
 // Until there's a trigger, a firing waits for as long as it's in the window.
 proof fn firings_wait(firings: [Pulse], rule: Rule, since: Int) {
-  require is_in_order(firings)
+  require is_in_order(pulse_times(firings))
   require every firing in firings { firing.time <= since + rule.window }
   require every trigger in triggers_of(firings, rule) { trigger.time < since }
 
@@ -88,7 +91,7 @@ proof fn firings_wait(firings: [Pulse], rule: Rule, since: Int) {
 }
 
 proof fn coincidence_has_trigger(firings: [Pulse], index: Int, rule: Rule) {
-  require is_in_order(firings) and 0 <= index < firings.size and rule.window >= 0
+  require is_in_order(pulse_times(firings)) and 0 <= index < firings.size and rule.window >= 0
   require meets_rule(firings[..index + 1], firings[index].time, rule)
 
   spec time = firings[index].time
