@@ -3,7 +3,7 @@
 import ./checker { Checker, follows, has_totals, keeps_outcomes }
 import ./coincidence { Coincidence, Trigger, meets_rule, needs_last }
 import ./discriminator { Discriminator }
-import ./expected { Due, after_offer, is_busy, triggers_in }
+import ./expected { Due, History, after_offer, is_busy, triggers_in }
 import ./ledger { Ledger }
 import ./recorder { Recorder, Truth, event_times }
 import ./report {
@@ -53,6 +53,15 @@ pub spec fn Bench.is_up_to_date(self) -> Bool {
 // The same, of the checker. It stands apart, since nothing above depends on it.
 pub spec fn Bench.is_checker_up_to_date(self) -> Bool {
   @checker.has_seen(@setup, @pulses, event_times(@recorder.events), @ledger.outcomes)
+}
+
+pub spec fn Bench.history(self) -> History {
+  History {
+    panels: @setup.panels,
+    tracks: @ledger.tracks,
+    pulses: @pulses,
+    events: @recorder.events,
+  }
 }
 
 spec fn are_up_to_date(discriminators: [Discriminator], pulses: [Pulse], panels: [Panel]) -> Bool {
@@ -246,14 +255,7 @@ pub fn Bench.finish(take self) -> Report {
 
   claim result.checks.all(each => has_totals(each))
   claim if (old self).is_checker_up_to_date() {
-    expected.are_results_of(
-      result.checks,
-      old @setup.checks,
-      result.events,
-      old @ledger.tracks,
-      old @pulses,
-      old @setup.panels,
-    )
+    expected.are_results_of(result.checks, old @setup.checks, (old self).history())
   }
 
   crossings = @ledger.close()

@@ -2,7 +2,7 @@
 
 part proofs/checker
 
-import ./expected { are_results_of, firings_of, is_result_of, reading_for, verdict_for }
+import ./expected { History, are_results_of, firings_of, is_result_of, reading_for, verdict_for }
 import ./gates { Gates, first_in_gate }
 import ./ledger { Ledger, Outcome }
 import ./order { is_in_order }
@@ -150,27 +150,19 @@ pub fn Checker.finish(
   setup: ProofOnly<Setup>,
   pulses: ProofOnly<List<Pulse>>,
 ) -> List<CheckResult> {
+  spec history = History { panels: setup.panels, tracks: ledger.tracks, pulses, events }
   spec is_ready = (old self).has_seen(setup, pulses, event_times(events), ledger.outcomes)
     and is_closed(events, ledger.outcomes)
 
   claim result.all(each => has_totals(each))
-  claim if is_ready {
-    are_results_of(result, setup.checks, events, ledger.tracks, pulses, setup.panels)
-  }
+  claim if is_ready { are_results_of(result, setup.checks, history) }
 
   Checker { checks, watches } = take self
   var by_panel = List<List<CheckResult>>()
   for panel, watch in take watches {
     invariant if is_ready {
       every index, found in by_panel {
-        are_results_of(
-          found,
-          checks_of(setup.checks, index),
-          events,
-          ledger.tracks,
-          pulses,
-          setup.panels,
-        )
+        are_results_of(found, checks_of(setup.checks, index), history)
       }
     }
 
@@ -187,27 +179,13 @@ pub fn Checker.finish(
     invariant results.size == checks.size - at and results.all(each => has_totals(each))
     invariant if is_ready {
       every index, found in by_panel {
-        are_results_of(
-          found,
-          checks_of(checks[..at], index),
-          events,
-          ledger.tracks,
-          pulses,
-          setup.panels,
-        )
+        are_results_of(found, checks_of(checks[..at], index), history)
       }
     }
 
     invariant if is_ready {
       every index, found in results {
-        is_result_of(
-          found,
-          checks[checks.size - 1 - index],
-          events,
-          ledger.tracks,
-          pulses,
-          setup.panels,
-        )
+        is_result_of(found, checks[checks.size - 1 - index], history)
       }
     }
 
@@ -226,6 +204,7 @@ fn Watch.finish(
   setup: ProofOnly<Setup>,
   pulses: ProofOnly<List<Pulse>>,
 ) -> List<CheckResult> {
+  spec history = History { panels: setup.panels, tracks: ledger.tracks, pulses, events }
   spec watch = old self
   spec firings = firings_of(pulses, setup.panels)
   spec is_ready = watch.is_for(panel, setup)
@@ -233,23 +212,12 @@ fn Watch.finish(
     and is_closed(events, ledger.outcomes)
 
   claim result.all(each => has_totals(each))
-  claim if is_ready {
-    are_results_of(result, watch.gates.checks(), events, ledger.tracks, pulses, setup.panels)
-  }
+  claim if is_ready { are_results_of(result, watch.gates.checks(), history) }
 
   own_pulses = @witness.finish(events.size, ledger.outcomes)
   var results = List<CheckResult>()
   for at, series in take @gates.finish(events) {
-    invariant if is_ready {
-      are_results_of(
-        results,
-        watch.gates.checks()[..at],
-        events,
-        ledger.tracks,
-        pulses,
-        setup.panels,
-      )
-    }
+    invariant if is_ready { are_results_of(results, watch.gates.checks()[..at], history) }
 
     verdicts = List.filled_by(events.size, index => {
       verdict_of(events[index], own_pulses[index], series.check, @panel, ledger.tracks)
@@ -270,9 +238,7 @@ fn Watch.finish(
     }
 
     prove every index, event in events {
-      if is_ready {
-        verdicts[index] == verdict_for(event, series.check, ledger.tracks, pulses, setup.panels)
-      }
+      if is_ready { verdicts[index] == verdict_for(event, series.check, history) }
     } by {
       own_pulse_is_right(
         own_pulses,

@@ -4,8 +4,8 @@ import ./bench { Bench }
 import ./checker { has_totals }
 import ./coincidence { meets_rule }
 import ./expected {
-  are_results_of, has_singles, limit_reached_at, misses_nothing, records_all, required_firings,
-  triggers_of,
+  History, are_results_of, has_singles, limit_reached_at, misses_nothing, records_all,
+  required_firings, triggers_of,
 }
 import ./order { is_in_order }
 import ./recorder { are_apart }
@@ -108,14 +108,9 @@ export fn run(setup: Setup) -> Report fails Problem {
   // firing in the gate, and the verdict is `seen` exactly when its own particle fired it there.
   claim if succeeds {
     tracks = result.crossings.map(crossing => crossing.track)
-    are_results_of(
-      result.checks,
-      setup.checks,
-      result.events,
-      tracks,
-      delivered_pulses(),
-      setup.panels,
-    )
+    pulses = delivered_pulses()
+    history = History { panels: setup.panels, tracks, pulses, events: result.events }
+    are_results_of(result.checks, setup.checks, history)
   }
 
   // Each check's totals match its verdicts and readings.

@@ -123,6 +123,15 @@ pub spec fn is_over(events: [Event], time: Int, setup: Setup) -> Bool {
   setup.max_events == events.size and events.all(event => event.time < time)
 }
 
+// All that a check's result depends on.
+pub spec data History {
+  panels: List<Panel>,
+  // The track of each crossing.
+  tracks: List<Track>,
+  pulses: List<Pulse>,
+  events: List<Event>,
+}
+
 pub spec fn is_in_gate(pulse: Pulse, check: Check, event: Event) -> Bool {
   pulse.panel == check.panel and check.opens <= pulse.time - event.time <= check.closes
 }
@@ -133,13 +142,8 @@ pub spec fn reading_for(event: Event, check: Check, firings: [Pulse]) -> Pulse? 
 }
 
 // This starts from `seen`, so that nothing but the particle's own firing in the gate decides that.
-pub spec fn verdict_for(
-  event: Event,
-  check: Check,
-  tracks: [Track],
-  pulses: [Pulse],
-  panels: [Panel],
-) -> Verdict {
+pub spec fn verdict_for(event: Event, check: Check, history: History) -> Verdict {
+  History { panels, tracks, pulses, .. } = history
   :real(crossing) = event.truth else return :accident
   firings = firings_of(pulses, panels)
   if firings.any(
@@ -164,31 +168,17 @@ pub spec fn verdict_for(
 }
 
 // Each event has one reading and one verdict, and they're the right ones.
-pub spec fn is_result_of(
-  result: CheckResult,
-  check: Check,
-  events: [Event],
-  tracks: [Track],
-  pulses: [Pulse],
-  panels: [Panel],
-) -> Bool {
+pub spec fn is_result_of(result: CheckResult, check: Check, history: History) -> Bool {
+  History { panels, pulses, events, .. } = history
   result.readings.size == events.size
     and result.verdicts.size == events.size
     and every index, event in events {
       result.readings[index] == reading_for(event, check, firings_of(pulses, panels))
-        and result.verdicts[index] == verdict_for(event, check, tracks, pulses, panels)
+        and result.verdicts[index] == verdict_for(event, check, history)
     }
 }
 
-pub spec fn are_results_of(
-  results: [CheckResult],
-  checks: [Check],
-  events: [Event],
-  tracks: [Track],
-  pulses: [Pulse],
-  panels: [Panel],
-) -> Bool {
-  results.size == checks.size and every index, check in checks {
-    is_result_of(results[index], check, events, tracks, pulses, panels)
-  }
+pub spec fn are_results_of(results: [CheckResult], checks: [Check], history: History) -> Bool {
+  results.size == checks.size
+    and every index, check in checks { is_result_of(results[index], check, history) }
 }
