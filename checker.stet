@@ -70,6 +70,8 @@ pub spec fn has_totals(result: CheckResult) -> Bool {
       .count(index => readings[index] is not none and verdicts[index] != :seen)
 }
 
+spec fn have_totals(results: [CheckResult]) -> Bool { results.all(each => has_totals(each)) }
+
 spec fn total_for(totals: CheckTotals, verdict: Verdict) -> Int {
   match verdict {
     :accident => totals.accident
@@ -154,17 +156,14 @@ pub fn Checker.finish(
   spec is_ready = (old self).has_seen(setup, pulses, event_times(events), ledger.outcomes)
     and is_closed(events, ledger.outcomes)
 
-  claim result.all(each => has_totals(each))
+  claim have_totals(result)
   claim if is_ready { are_results_of(result, setup.checks, history) }
 
+  // A panel's checks share one watch, so the results come a panel at a time.
   Checker { checks, watches } = take self
   var by_panel = List<List<CheckResult>>()
   for panel, watch in take watches {
-    invariant if is_ready {
-      every index, found in by_panel {
-        are_results_of(found, checks_of(setup.checks, index), history)
-      }
-    }
+    invariant if is_ready { are_results_by_panel(by_panel, checks, history) }
 
     by_panel.push(match take watch {
       some(boxed) => boxed.value.finish(events, ledger, proof_only(panel), setup, pulses)
@@ -172,22 +171,32 @@ pub fn Checker.finish(
     })
   }
 
-  // Each panel's results are in the order of its checks.
+  in_order_of(checks, by_panel, proof_only(history))
+}
+
+// Merges the panels' results, which are each in the order of that panel's checks.
+//
+// A result has an entry for each event, so it's moved and not copied. A list only gives up its last
+// item cheaply, so this goes from the last check to the first, and then turns the results around.
+fn in_order_of(
+  checks: [Check],
+  take by_panel: List<List<CheckResult>>,
+  history: ProofOnly<History>,
+) -> List<CheckResult> {
+  spec had_totals = (old by_panel).all(found => have_totals(found))
+  spec were_right = are_results_by_panel(old by_panel, checks, history)
+
+  claim if had_totals { have_totals(result) }
+  claim if were_right { are_results_of(result, checks, history) }
+
   var results = List<CheckResult>()
   for at, check in reverse checks {
-    invariant by_panel.all(found => found.all(each => has_totals(each)))
-    invariant results.size == checks.size - at and results.all(each => has_totals(each))
-    invariant if is_ready {
-      every index, found in by_panel {
-        are_results_of(found, checks_of(checks[..at], index), history)
-      }
+    invariant if had_totals {
+      by_panel.all(found => have_totals(found)) and have_totals(results)
     }
 
-    invariant if is_ready {
-      every index, found in results {
-        is_result_of(found, checks[checks.size - 1 - index], history)
-      }
-    }
+    invariant if were_right { are_results_by_panel(by_panel, checks[..at], history) }
+    invariant if were_right { are_results_of(results.reversed(), checks[at..], history) }
 
     results.push(by_panel[check.panel].pop() else panic("each check has a result"))
   }
@@ -211,7 +220,7 @@ fn Watch.finish(
     and watch.has_seen(panel, pulses, firings, event_times(events), ledger.outcomes)
     and is_closed(events, ledger.outcomes)
 
-  claim result.all(each => has_totals(each))
+  claim have_totals(result)
   claim if is_ready { are_results_of(result, watch.gates.checks(), history) }
 
   own_pulses = @witness.finish(events.size, ledger.outcomes)

@@ -82,6 +82,15 @@ spec fn checks_of(checks: [Check], panel: Int) -> [Check] {
   checks.filter(check => check.panel == panel)
 }
 
+// Each panel has the results of its own checks, in their order.
+spec fn are_results_by_panel(
+  by_panel: [List<CheckResult>],
+  checks: [Check],
+  history: History,
+) -> Bool {
+  every panel, results in by_panel { are_results_of(results, checks_of(checks, panel), history) }
+}
+
 // Leaving out the other panels' firings doesn't change a reading.
 proof fn reading_is_right(event: Event, check: Check, firings: [Pulse]) {
   claim reading_for(event, check, firings)
