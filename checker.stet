@@ -205,6 +205,7 @@ fn in_order_of(
   results
 }
 
+// Returns the results of this panel's checks, in their order.
 fn Watch.finish(
   take self,
   events: [Event],
@@ -214,52 +215,26 @@ fn Watch.finish(
   pulses: ProofOnly<List<Pulse>>,
 ) -> List<CheckResult> {
   spec history = History { panels: setup.panels, tracks: ledger.tracks, pulses, events }
-  spec watch = old self
-  spec firings = firings_of(pulses, setup.panels)
-  spec is_ready = watch.is_for(panel, setup)
-    and watch.has_seen(panel, pulses, firings, event_times(events), ledger.outcomes)
-    and is_closed(events, ledger.outcomes)
+  spec checks = (old self).gates.checks()
+  spec is_ready =
+    (old self).is_for(panel, setup) and (old self).has_ended(panel, history, ledger.outcomes)
 
   claim have_totals(result)
-  claim if is_ready { are_results_of(result, watch.gates.checks(), history) }
+  claim if is_ready { are_results_of(result, checks, history) }
 
   own_pulses = @witness.finish(events.size, ledger.outcomes)
+  all_series = @gates.finish(events)
+  proof if is_ready {
+    findings_are_right(old self, own_pulses, panel, history, ledger.outcomes)
+  }
+
   var results = List<CheckResult>()
-  for at, series in take @gates.finish(events) {
-    invariant if is_ready { are_results_of(results, watch.gates.checks()[..at], history) }
+  for at, series in take all_series {
+    invariant if is_ready { are_results_of(results, checks[..at], history) }
 
     verdicts = List.filled_by(events.size, index => {
       verdict_of(events[index], own_pulses[index], series.check, @panel, ledger.tracks)
     })
-
-    prove if is_ready {
-      series.check == watch.gates.checks()[at] and series.check.panel == panel
-    }
-
-    prove every event in events {
-      reading_for(event, series.check, firings) == first_in_gate(
-        firings.filter(firing => firing.panel == series.check.panel),
-        series.check,
-        event.time,
-      )
-    } by {
-      reading_is_right(event, series.check, firings)
-    }
-
-    prove every index, event in events {
-      if is_ready { verdicts[index] == verdict_for(event, series.check, history) }
-    } by {
-      own_pulse_is_right(
-        own_pulses,
-        watch.witness.pulses(),
-        events,
-        index,
-        ledger.outcomes,
-        panel,
-        pulses,
-        firings,
-      )
-    }
 
     totals = CheckTotals.of(series.readings, verdicts)
     results.push(CheckResult { readings: take series.readings, verdicts, totals })

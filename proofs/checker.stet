@@ -43,6 +43,13 @@ spec fn Watch.has_seen(
     and are_own_pulses(@witness.pulses(), panel, pulses, firings)
 }
 
+// It has seen the whole run.
+spec fn Watch.has_ended(self, panel: Int, history: History, outcomes: [Outcome?]) -> Bool {
+  History { panels, pulses, events, .. } = history
+  @has_seen(panel, pulses, firings_of(pulses, panels), event_times(events), outcomes)
+    and is_closed(events, outcomes)
+}
+
 // They're the crossings' pulses in this panel, and say which of those fired it.
 spec fn are_own_pulses(own: [OwnPulse], panel: Int, pulses: [Pulse], firings: [Pulse]) -> Bool {
   (every each in own {
@@ -91,6 +98,38 @@ spec fn are_results_by_panel(
   every panel, results in by_panel { are_results_of(results, checks_of(checks, panel), history) }
 }
 
+// A watch's firings give each of its checks the right readings, and its witness the right pulses.
+proof fn findings_are_right(
+  watch: Watch,
+  by_event: [OwnPulse?],
+  panel: Int,
+  history: History,
+  outcomes: [Outcome?],
+) {
+  spec events = history.events
+  spec firings = firings_of(history.pulses, history.panels)
+
+  require watch.has_ended(panel, history, outcomes)
+  require events.size <= by_event.size and are_filed(by_event, watch.witness.pulses(), outcomes)
+
+  claim every check in watch.gates.checks() {
+    every event in events {
+      if check.panel == panel {
+        reading_for(event, check, firings)
+          == first_in_gate(watch.gates.firings(), check, event.time)
+      }
+    }
+  } by {
+    reading_is_right(event, check, firings)
+  }
+
+  claim every index, event in events {
+    if event.truth is :real(crossing) {
+      is_only_pulse(by_event[index], crossing, panel, history.pulses, firings)
+    }
+  }
+}
+
 // Leaving out the other panels' firings doesn't change a reading.
 proof fn reading_is_right(event: Event, check: Check, firings: [Pulse]) {
   claim reading_for(event, check, firings)
@@ -99,36 +138,28 @@ proof fn reading_is_right(event: Event, check: Check, firings: [Pulse]) {
   if firings.size > 0 { reading_is_right(event, check, firings[..firings.size - 1]) }
 }
 
-// What's filed under a real event is its particle's only pulse in the panel.
-proof fn own_pulse_is_right(
-  by_event: [OwnPulse?],
-  own: [OwnPulse],
-  events: [Event],
-  index: Int,
-  outcomes: [Outcome?],
+// It's the crossing's only pulse in the panel, or none if there's no such pulse.
+spec fn is_only_pulse(
+  own: OwnPulse?,
+  crossing: Size,
   panel: Int,
   pulses: [Pulse],
   firings: [Pulse],
-) {
-  require 0 <= index < events.size <= by_event.size and agree(events, outcomes)
-  require are_filed(by_event, own, outcomes) and are_own_pulses(own, panel, pulses, firings)
-
-  claim if events[index].truth is :real(crossing) {
-    (by_event[index] is not some(filed)
-        or (filed.crossing == crossing
-          and pulses.any(pulse => is_same(filed, panel, pulse))
-          and (not filed.fires or firings.any(firing => is_same(filed, panel, firing)))))
-      and (every pulse in pulses {
-        if pulse.panel == panel and pulse.origin == :crossing(crossing) {
-          by_event[index] is some(filed) and filed.time == pulse.time
-        }
-      })
-      and (every firing in firings {
-        if firing.panel == panel and firing.origin == :crossing(crossing) {
-          by_event[index] is some(filed) and filed.time == firing.time and filed.fires
-        }
-      })
-  }
+) -> Bool {
+  (own is not some(filed)
+      or (filed.crossing == crossing
+        and pulses.any(pulse => is_same(filed, panel, pulse))
+        and (not filed.fires or firings.any(firing => is_same(filed, panel, firing)))))
+    and (every pulse in pulses {
+      if pulse.panel == panel and pulse.origin == :crossing(crossing) {
+        own is some(filed) and filed.time == pulse.time
+      }
+    })
+    and (every firing in firings {
+      if firing.panel == panel and firing.origin == :crossing(crossing) {
+        own is some(filed) and filed.time == firing.time and filed.fires
+      }
+    })
 }
 
 // A particle that has an outcome keeps it.
