@@ -1,10 +1,13 @@
 // Wires the electronics together, and tells the ledger what they do with each particle's pulses.
 
+part proofs/bench
+
 import ./checker { Checker, follows, has_totals, keeps_outcomes }
 import ./coincidence { Coincidence, Trigger, meets_rule, needs_last }
 import ./discriminator { Discriminator }
 import ./expected { Due, History, after_offer, is_busy, triggers_in }
 import ./ledger { Ledger }
+import ./order { is_in_order }
 import ./recorder { Recorder, Truth, event_times }
 import ./report {
   Counts, PanelCounts, Report, adds_up, agree, gives_credit, is_truthful, outcomes_of, tallies,
@@ -112,72 +115,36 @@ pub inline fn Bench.receive(edit self, arrival: Arrival) {
   }
 }
 
+// A required panel's firing goes on to the coincidence, and any other's to the readout and checks.
 inline fn Bench.receive_pulse(edit self, pulse: Pulse) {
+  spec was_ready = (old self).is_ready_for(pulse)
+  spec was_checker_ready = was_ready and (old self).is_checker_up_to_date()
+
   claim @pulses == old @pulses + [pulse]
   claim if (old @recorder).is_full() {
     event_times(@recorder.events) == event_times(old @recorder.events)
   }
 
-  claim if (old self).is_up_to_date() and (old @pulses).all(each => each.time <= pulse.time) {
-    @is_up_to_date()
-  }
+  claim if was_ready { @is_up_to_date() }
+  claim if was_checker_ready { @is_checker_up_to_date() }
 
-  claim if (old self).is_up_to_date()
-      and (old self).is_checker_up_to_date()
-      and (old @pulses).all(each => each.time <= pulse.time) {
-    @is_checker_up_to_date()
-  }
-
-  spec was_ready = @is_up_to_date() and @pulses.all(each => each.time <= pulse.time)
-  spec was_checker_ready = was_ready and @is_checker_up_to_date()
-  spec times = event_times(@recorder.events)
-  spec outcomes = @ledger.outcomes
-  spec earlier = @pulses
-  spec firings = expected.required_firings(@pulses, @setup)
-  @pulses = proof_only(@pulses + [pulse])
   fires = @discriminators[pulse.panel].fires_at(pulse.time)
-  prove if was_ready {
-    expected.firings_of(@pulses, @setup.panels)
-      == expected.firings_of(earlier, @setup.panels) + if fires { [pulse] } else { [] }
-  }
-
-  prove if was_ready { are_up_to_date(@discriminators, @pulses, @setup.panels) }
-
-  // Only a required panel's firing goes on to the coincidence.
-  prove if was_ready {
-    expected.required_firings(@pulses, @setup)
-      == firings + if fires and @setup.rule.required.has(pulse.panel) { [pulse] } else { [] }
-  }
-
-  prove if was_ready { follows(pulse, fires, earlier, @setup.panels) } by {
-    expected.firings_are_pulses(earlier, @setup.panels)
-  }
-
-  if not @coincidence.rule.required.has(pulse.panel) {
+  is_required = @coincidence.rule.required.has(pulse.panel)
+  if not is_required {
     if fires { @recorder.read_out(pulse) }
-    prove event_times(@recorder.events) == times
-    @checker.add(pulse, fires, @recorder.events, @ledger.outcomes, @setup, proof_only(earlier))
+    @checker.add(pulse, fires, @recorder.events, @ledger.outcomes, @setup, @pulses)
   } else if not fires {
     @ledger.lose_pulse(pulse.origin, :piled_up)
   } else if @coincidence.add(pulse) is some(trigger) {
     @receive_trigger(trigger, truth_of(trigger.firings, @coincidence.rule.required))
   }
 
-  prove if was_checker_ready and @setup.rule.required.has(pulse.panel) {
-    @is_checker_up_to_date()
-  } by {
-    checker.outcomes_can_come(@checker, @setup, earlier, times, outcomes, @ledger.outcomes)
-    checker.required_pulse_can_come(
-      @checker,
-      @setup,
-      earlier,
-      pulse,
-      fires,
-      times,
-      event_times(@recorder.events),
-      @ledger.outcomes,
-    )
-  }
+  // The rest is for the proof, and doesn't run.
+  @pulses = proof_only(@pulses + [pulse])
+  proof if was_ready { firing_is_expected(old self, pulse, fires) }
+  prove if was_ready { are_up_to_date(@discriminators, @pulses, @setup.panels) }
+  prove is_required or event_times(@recorder.events) == event_times(old @recorder.events)
+  proof if was_checker_ready and is_required { checker_keeps_up(old self, self, pulse, fires) }
 }
 
 fn Bench.receive_trigger(edit self, trigger: Trigger, truth: Truth) {
