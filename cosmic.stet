@@ -120,32 +120,44 @@ export fn run(setup: Setup) -> Report fails Problem {
 
   var bench = Bench.new(setup)
   var source = Source.new(setup), is_stopped = false
+
+  // The source's panels have no pulse widths, but the same tracks cross them.
   spec panels = source.panels
   prove every track: Track {
     crosses_all(track, panels, setup.rule.required)
       == crosses_all(track, setup.panels, setup.rule.required)
   }
 
+  // The invariants carry the claims above from one arrival to the next. None of them runs.
   while source.next() is some(arrival) {
+    // The source and the bench keep to this setup.
     invariant identical(source.panels, panels) and source.required == setup.rule.required
+    invariant identical(bench.setup, setup) and bench.duration == setup.duration
+
+    // The bench has had every pulse so far, in order, and none that's still to come is earlier.
+    invariant bench.pulses == delivered_pulses() and is_in_order(pulse_times(bench.pulses))
+    invariant every pulse in bench.pulses { source.is_past(pulse.time) }
+
+    // So its events, singles and checks are those that expected.stet defines.
+    invariant bench.is_up_to_date() and bench.is_checker_up_to_date()
+
+    // The source is stopped once, when the recorder fills.
     invariant is_stopped == bench.recorder.is_full() and (source.is_stopped() or not is_stopped)
     invariant Source.stop.calls.size == if is_stopped { 1 } else { 0 }
+
+    // The ledger has every crossing that was drawn, apart from any that the stop took back.
     invariant match bench.recorder.filled_at() {
       some(time) =>
         is_cut_at(bench.ledger.tracks, drawn_crossings(panels, setup.rule.required), time)
       none => identical(bench.ledger.tracks, drawn_crossings(panels, setup.rule.required))
     }
 
+    // A pulse's crossing is in the ledger, whether it's on its way or has arrived. If it has
+    // arrived, that crossing is too early for a stop to take back.
     invariant source.has_crossings(bench.ledger.tracks)
     invariant bench.pulses.all(
       pulse => is_listed_by(pulse, bench.ledger.tracks, source.latest_cause)
     )
-    invariant bench.duration == setup.duration
-    invariant identical(bench.setup, setup) and bench.pulses == delivered_pulses()
-    invariant every pulse in bench.pulses { source.is_past(pulse.time) }
-    invariant is_in_order(pulse_times(bench.pulses))
-      and bench.is_up_to_date()
-      and bench.is_checker_up_to_date()
 
     bench.receive(arrival)
     if bench.recorder.filled_at() is some(time) and not is_stopped {
