@@ -40,6 +40,7 @@ proof fn checker_keeps_up(before: Bench, after: Bench, pulse: Pulse, fires: Bool
 
   claim before.checker.has_seen(setup, before.pulses + [pulse], new_times, outcomes)
 
+  // First allow for the new outcomes, and then for the pulse and its event.
   checker.outcomes_can_come(
     before.checker, setup, before.pulses, times, before.ledger.outcomes, outcomes,
   )

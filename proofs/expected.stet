@@ -14,12 +14,6 @@ pub proof fn nothing_is_missed(events: [Event], pulses: [Pulse], setup: Setup) {
   firings_are_in_order(pulses, setup)
   triggers_are_in_order(firings, setup.rule)
   triggers_are_covered(triggers, setup.dead_time)
-  spec unlimited = recorded(triggers, setup.dead_time)
-  prove every index, event in events { event.time == unlimited[index].time }
-  prove every event in events {
-    every index in events.size..unlimited.size { event.time <= unlimited[index].time }
-  }
-
   prove every index, firing in firings {
     if meets_rule(firings[..index + 1], firing.time, setup.rule)
         and not is_over(events, firing.time, setup) {
