@@ -15,7 +15,8 @@ $2"
 
 # expect_between WHAT NUMBER LOW HIGH, where neither end is included.
 expect_between() {
-  awk -v number="$2" -v low="$3" -v high="$4" 'BEGIN { exit !(number != "" && low < number + 0 && number + 0 < high) }' ||
+  awk -v number="$2" -v low="$3" -v high="$4" \
+    'BEGIN { exit !(number != "" && low < number + 0 && number + 0 < high) }' ||
     fail "$1 should be above $3 and below $4, but is '$2'"
 }
 

@@ -67,7 +67,9 @@ TEST(a_run_shows_only_what_it_owns) {
 
 TEST(threads_get_the_same_runs) {
   std::vector<std::future<cosmic::Run>> runs;
-  for (int i = 0; i < 4; i++) runs.push_back(std::async(std::launch::async, [] { return cosmic::Run(crowded_bench(3)); }));
+  for (int i = 0; i < 4; i++) {
+    runs.push_back(std::async(std::launch::async, [] { return cosmic::Run(crowded_bench(3)); }));
+  }
 
   const cosmic::Run alone(crowded_bench(3));
   for (auto &future : runs) {

@@ -84,7 +84,8 @@ TEST(a_gate_is_rounded_to_the_nearest_picosecond) {
   setup.panels[0].cable_delay = setup.panels[2].cable_delay = cosmic::Time(1);
   for (double end : {-1.6, -1.4, -0.6, -0.4}) setup.checks.push_back({1, cosmic::Time(end), cosmic::Time(end)});
   const cosmic::Run run(setup);
-  EXPECT(std::ranges::equal(run.checks(), std::array{0, 1700, 1700, 0}, {}, [](auto &check) { return check.totals.seen; }));
+  const auto seen = [](auto &check) { return check.totals.seen; };
+  EXPECT(std::ranges::equal(run.checks(), std::array{0, 1700, 1700, 0}, {}, seen));
 }
 
 std::string refusal_of(const cosmic::Setup &setup) {
